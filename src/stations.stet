@@ -1,0 +1,70 @@
+// Chooses the stations that a table has. They're exact decimals, so that a station is the same
+// number however many steps it took to get there.
+
+// A length in the file's own unit, to the four places that a table shows.
+pub type Length = Decimal(4)
+
+// Up to a billion, a float still holds all four places.
+pub type Station = Length where -1_000_000_000 <= it <= 1_000_000_000
+
+pub type Spacing = Length where 0 < it <= 1_000_000_000, "has to be above 0, and at most a billion"
+
+// Returns the nearest station, or none if that's out of range.
+pub fn nearest_station(distance: F64) -> Station? {
+  Station.of(try Length.from_float(distance, :half_even))
+}
+
+// The landmarks are staked at any spacing. The lowest and highest are the ends of the road.
+pub type Schedule { spacing: Spacing, landmarks: List<Station> }
+  claim @landmarks.size > 0 and @landmarks.is_sorted()
+
+pub fn Schedule.new(spacing: Spacing, landmarks: [Station]) -> Schedule {
+  require landmarks.size > 0
+
+  claim result.spacing == spacing
+  claim every station: Station { result.landmarks.has(station) == landmarks.has(station) }
+
+  Schedule { spacing, landmarks: landmarks.sorted() }
+}
+
+pub spec fn Schedule.is_on_road(self, station: Station) -> Bool {
+  @landmarks.any(landmark => landmark <= station)
+    and @landmarks.any(landmark => landmark >= station)
+}
+
+pub spec fn Schedule.has(self, station: Station) -> Bool {
+  @landmarks.has(station) or (station.units % @spacing.units == 0 and @is_on_road(station))
+}
+
+pub fn Schedule.first(self) -> Station {
+  claim @has(result)
+  claim every station: Station {
+    if @has(station) { station >= result }
+  }
+
+  @landmarks[0]
+}
+
+// Returns the station that follows `previous`, or none at the end of the road.
+pub fn Schedule.after(self, previous: Station) -> Station? {
+  require previous >= @landmarks[0]
+
+  claim if result is some(next) { next > previous and @has(next) }
+
+  // No station is passed over.
+  claim every station: Station {
+    if station > previous and @has(station) { result is some(next) and next <= station }
+  }
+
+  landmark = try @landmarks.get(@landmarks.partition_point(landmark => landmark <= previous))
+  min(next_multiple(previous, @spacing), landmark)
+}
+
+fn next_multiple(previous: Station, spacing: Spacing) -> Length {
+  claim result > previous and result.units % spacing.units == 0
+  claim every station: Station {
+    if previous < station < result { station.units % spacing.units != 0 }
+  }
+
+  spacing * (previous.units.floor_div(spacing.units) + 1)
+}
