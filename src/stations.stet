@@ -9,12 +9,18 @@ pub type Station = Length where -1_000_000_000 <= it <= 1_000_000_000
 
 pub type Spacing = Length where 0 < it <= 1_000_000_000, "has to be above 0, and at most a billion"
 
-// Returns the nearest station, or none if that's out of range.
-pub fn nearest_station(distance: F64) -> Station? {
-  Station.of(try Length.from_float(distance, :half_even))
+// A station, a coordinate or a length as the design gives it, with no rounding.
+pub type Measure = F64 where -1e9 <= it <= 1e9
+
+pub fn nearest_station(distance: Measure) -> Station {
+  units = (distance * 1e4).round().to_int() else panic("a Measure is finite")
+  Length.units(units)
 }
 
-// The landmarks are staked at any spacing. The lowest and highest are the ends of the road.
+// A point of the design that's staked at any spacing, such as the start of a curve.
+pub data Landmark { station: Station, label: Text }
+
+// The lowest and highest landmarks are the ends of the road.
 pub type Schedule { spacing: Spacing, landmarks: List<Station> }
   claim @landmarks.size > 0 and @landmarks.is_sorted()
 

@@ -26,5 +26,5 @@ test "the largest spacing and stations don't overflow" {
 }
 
 expect nearest_station(12.34567) == 12.3457
-expect nearest_station(2e9) is none
-expect nearest_station(F64.nan()) is none
+expect nearest_station(-0.00004) == 0
+expect nearest_station(-1e9) == -1_000_000_000

@@ -1,0 +1,104 @@
+// A road seen from above: a chain of pieces, each at its station.
+import ./mismatch { Mismatch, Tolerances, check }
+import ./plan { Piece, Point, Pose, Shape, angle_between }
+import ./stations { Landmark, Measure, Station, nearest_station }
+
+// `stated_end` is where the file says that the piece ends, which may not be where it leads.
+pub data Segment { piece: Piece, start_station: Measure, end_station: Measure, stated_end: Point }
+
+pub data Centerline { segments: List<Segment> }
+  where segments.size > 0,
+    every i in 1..segments.size { segments[i - 1].start_station < segments[i].start_station }
+
+pub fn Centerline.start_station(self) -> Measure { @segments[0].start_station }
+
+pub fn Centerline.end_station(self) -> Measure { @segments[@segments.size - 1].end_station }
+
+// A joint's station belongs to the piece that starts there.
+pub fn Centerline.pose_at(self, station: Station) -> Pose {
+  index = @segments[1..].partition_point(later => nearest_station(later.start_station) <= station)
+  segment = @segments[index]
+
+  // Rounding to four places, or a tolerated jump in the stations, can put a station just outside
+  // its piece. It then gets the piece's nearer end.
+  distance = (F64(station) - segment.start_station).clamp(0.0, segment.piece.length)
+  segment.piece.pose_at(distance)
+}
+
+pub spec fn Centerline.is_smooth(self, tolerances: Tolerances) -> Bool {
+  (every segment in @segments { reaches_its_end(segment, tolerances) })
+    and every i in 1..@segments.size { joins(@segments[i - 1], @segments[i], tolerances) }
+}
+
+spec fn reaches_its_end(segment: Segment, tolerances: Tolerances) -> Bool {
+  segment.piece.end().point.distance_to(segment.stated_end) <= tolerances.gap
+}
+
+spec fn joins(before: Segment, after: Segment, tolerances: Tolerances) -> Bool {
+  end = before.piece.end()
+  end.point.distance_to(after.piece.start.point) <= tolerances.gap
+    and angle_between(end.azimuth, after.piece.start.azimuth).to_degrees() <= tolerances.angle
+    and (after.start_station - before.end_station).abs() <= tolerances.gap
+}
+
+pub fn Centerline.mismatches(self, tolerances: Tolerances) -> List<Mismatch> {
+  claim result.is_empty() == @is_smooth(tolerances)
+
+  var found = List<Mismatch>()
+  for i, segment in @segments {
+    if i > 0 {
+      found.append(joint_mismatches(@segments[i - 1], segment, tolerances))
+    }
+
+    miss = segment.piece.end().point.distance_to(segment.stated_end)
+    found.append(check(:missed_end, segment.end_station, miss, tolerances.gap))
+  }
+
+  found
+}
+
+// This measures from where the earlier piece really leads, since that's where its stakes will be.
+fn joint_mismatches(before: Segment, after: Segment, tolerances: Tolerances) -> List<Mismatch> {
+  claim result.is_empty() == joins(before, after, tolerances)
+
+  end = before.piece.end()
+  start = after.piece.start
+  station = before.end_station
+  check(:gap, station, end.point.distance_to(start.point), tolerances.gap)
+    + check(
+      :kink,
+      station,
+      angle_between(end.azimuth, start.azimuth).to_degrees(),
+      tolerances.angle,
+    )
+    + check(:station_jump, station, (after.start_station - station).abs(), tolerances.gap)
+}
+
+// Returns both ends of the road, and each joint.
+pub fn Centerline.landmarks(self) -> List<Landmark> {
+  var landmarks: List<Landmark> = [
+    Landmark { station: nearest_station(@start_station()), label: "BEGIN" },
+  ]
+  for i in 1..@segments.size {
+    label = joint_label(@segments[i - 1].piece.shape, @segments[i].piece.shape)
+    landmarks.push(Landmark { station: nearest_station(@segments[i].start_station), label })
+  }
+
+  landmarks.push(Landmark { station: nearest_station(@end_station()), label: "END" })
+  landmarks
+}
+
+// These are the surveyors' usual abbreviations, which README.md spells out.
+fn joint_label(before: Shape, after: Shape) -> Str {
+  match (before, after) {
+    (:line, :line) => "POT"
+    (:line, :arc(_)) => "PC"
+    (:line, :clothoid(_, _)) => "TS"
+    (:arc(_), :line) => "PT"
+    (:arc(first), :arc(second)) => if (first > 0.0) == (second > 0.0) { "PCC" } else { "PRC" }
+    (:arc(_), :clothoid(_, _)) => "CS"
+    (:clothoid(_, _), :line) => "ST"
+    (:clothoid(_, _), :arc(_)) => "SC"
+    (:clothoid(_, _), :clothoid(_, _)) => "SS"
+  }
+}
