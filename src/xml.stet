@@ -1,0 +1,171 @@
+// Reads an XML document into a tree. It has no DTDs, and doesn't resolve namespaces.
+import scan
+
+// Something wrong with a document, either as XML or in what it says.
+pub data Error { line: Int, message: Text }
+
+pub data Element {
+  name: Text,
+  line: Int,
+  attributes: Map<Text, Text>,
+  children: List<Element> = [],
+  text: Text = "",  // All of the text that's directly inside it
+}
+
+pub fn Element.error(self, problem: Str) -> Error {
+  Error { line: @line, message: "<{@name}> {problem}" }
+}
+
+// Elements that have the root's namespace prefix lose it. Any others keep theirs, so that they
+// can't be taken for the document's own.
+pub fn parse(bytes: [u8]) -> Element {
+  text = decode(bytes)
+  var reader = Reader { input: scan.new(text), lines: scan.LineIndex.new(text) }
+  reader.skip_outside_root()
+  if reader.input.eat("<!DOCTYPE") { fail reader.error("a DOCTYPE isn't supported") }
+  if not reader.input.eat("<") { fail reader.error("expected an XML element") }
+  root = reader.read_element() catch TooDeep(_) { fail reader.error("elements nest too deeply") }
+  reader.skip_outside_root()
+  if not reader.input.is_at_end() { fail reader.error("there's more after the root element") }
+  root
+}
+
+// Goes by the bytes and not the declaration, which exporters often get wrong. Only names can be
+// affected by a wrong guess between UTF-8 and Latin-1, since markup and numbers are ASCII.
+fn decode(bytes: [u8]) -> Text {
+  match bytes {
+    [0xff, 0xfe, ..] => Text.from_utf16(bytes[2..].chunks(2).map(pair => pair.le16(0) else 0xfffd))
+    [0xfe, 0xff, ..] => Text.from_utf16(bytes[2..].chunks(2).map(pair => pair.be16(0) else 0xfffd))
+    [0xef, 0xbb, 0xbf, ..] => bytes[3..].utf8_lossy()
+    else => if bytes.utf8() is some(text) { copy text } else { Text.from_latin1(bytes) }
+  }
+}
+
+const spaces = ascii_set(" \t\r\n")
+
+fn is_name_char(c: Char) -> Bool {
+  c is 'a'..='z' | 'A'..='Z' | '0'..='9' | '_' | '-' | '.' | ':' or Int(c) > 127
+}
+
+// `root_prefix` includes its colon, and is none until the root's name has been read.
+type Reader { input: scan.Scanner, lines: scan.LineIndex, root_prefix: Text? = none }
+
+fn Reader.line(self) -> Int { @lines.line_at(@input.offset()) }
+
+fn Reader.error(self, message: Str) -> Error { Error { line: @line(), message } }
+
+fn Reader.skip_outside_root(edit self) {
+  loop {
+    @input.skip_while(spaces)
+    if not @skip_comment_or_instruction() { return }
+  }
+}
+
+fn Reader.skip_comment_or_instruction(edit self) -> Bool {
+  end = if @input.eat("<!--") { "-->" } else if @input.eat("<?") { "?>" } else { return false }
+  _ = @read_through(end)
+  true
+}
+
+// Returns the text before `end`, and moves past them both.
+fn Reader.read_through(edit self, end: Str) -> Text {
+  line = @line()
+  text = copy @input.eat_until_text(end)
+  if not @input.eat(end) { fail Error { line, message: "a closing {end} is missing" } }
+  text
+}
+
+fn Reader.read_name(edit self) -> Text {
+  name = copy @input.eat_chars_while(is_name_char)
+  if name.is_empty() { fail @error("expected a name") }
+  name
+}
+
+// Starts just after the element's <.
+fn Reader.read_element(edit self) -> Element {
+  max_depth 200
+
+  line = @line()
+  tag = @read_name()
+  var element = Element { name: @local_name(tag), line, attributes: @read_attributes() }
+  if @input.eat("/>") { return element }
+  if not @input.eat(">") { fail @error("expected > to end <{tag}>") }
+
+  loop {
+    text = copy @input.eat_until('<')
+    element.text.add(@unescape(text))
+    if @input.is_at_end() { fail element.error("is never closed") }
+    if @input.eat("</") { break }
+    if @skip_comment_or_instruction() { continue }
+    if @input.eat("<![CDATA[") {
+      element.text.add(@read_through("]]>"))
+    } else if @input.eat("<") {
+      element.children.push(@read_element())
+    }
+  }
+
+  if @read_name() != tag or not @input.eat_token(">") { fail @error("expected </{tag}>") }
+  element
+}
+
+fn Reader.local_name(edit self, tag: Str) -> Text {
+  if @root_prefix is some(prefix) { return tag.trim_prefix(prefix) }
+  @root_prefix = if tag.cut(':') is (prefix, some(_)) { "{prefix}:" } else { "" }
+  @local_name(tag)
+}
+
+fn Reader.read_attributes(edit self) -> Map<Text, Text> {
+  var attributes = Map<Text, Text>()
+  loop {
+    @input.skip_while(spaces)
+    if @input.peek_byte() is none | some('/' | '>') { return attributes }
+    name = @read_name()
+    if attributes.has(name) { fail @error("the attribute {name} is given twice") }
+    if not @input.eat_token("=") { fail @error("expected = after {name}") }
+    quote = if @input.eat_token("\"") {
+      "\""
+    } else if @input.eat_token("'") {
+      "'"
+    } else {
+      fail @error("expected a quoted value for {name}")
+    }
+
+    value = @read_through(quote)
+
+    // Otherwise a lost quote could swallow the elements that follow it.
+    if value.has('<') { fail @error("the value of {name} contains a <") }
+    attributes[name] = @unescape(value)
+  }
+}
+
+fn Reader.unescape(self, escaped: Str) -> Text {
+  var text = "", rest = escaped
+  while rest.cut('&') is (before, some(reference)) {
+    (name, some(after)) = reference.cut(';') else fail @error("an & isn't escaped")
+    text.add(before)
+    text.push_char(referenced_char(name) else fail @error("an & starts an unknown entity"))
+    rest = after
+  }
+
+  text + rest
+}
+
+fn referenced_char(name: Str) -> Char? {
+  match name {
+    "lt" => '<'
+    "gt" => '>'
+    "amp" => '&'
+    "quot" => '"'
+    "apos" => '\''
+    else => {
+      number = try name.strip_prefix("#")
+      code = if number.strip_prefix("x") is some(hex) {
+        hex.parse_digits(16)
+      } else {
+        number.parse_digits(10)
+      }
+
+      Char.of(try u32.of(try code))
+    }
+  }
+}
