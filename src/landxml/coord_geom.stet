@@ -1,0 +1,146 @@
+// Reads a CoordGeom, which is the road as seen from above.
+//
+// Directions come from coordinates. Exporters disagree on where the `dir` attributes are measured
+// from, so those aren't read.
+import math { pi, tau }
+import /src/centerline { Centerline, Segment }
+import /src/plan { Piece, Point, Pose }
+import /src/stations { Measure }
+import /src/xml { Element }
+import ./values { allow_only, attribute, min_length, number, only_child, optional_number }
+
+pub fn read_centerline(geometry: Element, start_station: Measure) -> Centerline {
+  // Nothing is skipped: apart from Features, each child is of a known kind, and becomes a segment.
+  claim if succeeds {
+    geometry.children.all(child => child.name is "Line" | "Curve" | "Spiral" | "Feature")
+      and result.segments.size == geometry.children.count(child => child.name != "Feature")
+  }
+
+  var segments = List<Segment>()
+  for element in geometry.children {
+    if values.is_feature(element) { continue }
+    segment = read_segment(element, segments.last()?.end_station else start_station)
+    if segments.last() is some(previous) and segment.start_station <= previous.start_station {
+      fail element.error("has a staStart that isn't after the previous piece's")
+    }
+
+    segments.push(segment)
+  }
+
+  if segments.is_empty() { fail geometry.error("has no lines, curves or spirals") }
+  Centerline { segments }
+}
+
+fn read_segment(element: Element, previous_end: Measure) -> Segment {
+  claim if succeeds { element.name is "Line" | "Curve" | "Spiral" }
+
+  piece = match element.name {
+    "Line" => read_line(element)
+    "Curve" => read_arc(element)
+    "Spiral" => read_clothoid(element)
+    else => fail values.unsupported(element)
+  }
+
+  // Adding up rounded lengths would drift from the designer's stations, so a stated one is used.
+  start_station = optional_number(element, "staStart") else previous_end
+  end_station = Measure.of(start_station + piece.length)
+    else fail element.error("ends beyond station one billion")
+  Segment { piece, start_station, end_station, stated_end: read_point(element, "End") }
+}
+
+fn read_line(line: Element) -> Piece {
+  allow_only(line, ["Start", "End"])
+  start = read_point(line, "Start")
+  end = read_point_apart(line, "End", start)
+  length = checked_length(line, optional_number(line, "length") else start.distance_to(end))
+  Piece { start: Pose { point: start, azimuth: start.azimuth_to(end) }, length, shape: :line }
+}
+
+fn read_arc(curve: Element) -> Piece {
+  allow_only(curve, ["Start", "Center", "End", "PI"])
+
+  // A curve of type "chord" is stationed along chords, and not along the arc.
+  if curve.attributes.has("crvType") { require_type(curve, "crvType", "arc") }
+  side = read_side(curve)
+  start = read_point(curve, "Start")
+  center = read_point_apart(curve, "Center", start)
+  radius = optional_number(curve, "radius") else center.distance_to(start)
+  if radius < min_length { fail curve.error("needs a radius of at least {min_length}") }
+
+  outward = center.azimuth_to(start)
+  sweep = (side * (center.azimuth_to(read_point(curve, "End")) - outward)).floor_mod(tau)
+  Piece {
+    start: Pose { point: start, azimuth: outward + side * pi / 2.0 },
+    length: checked_length(curve, optional_number(curve, "length") else radius * sweep),
+    shape: :arc(side / radius),
+  }
+}
+
+fn read_clothoid(spiral: Element) -> Piece {
+  allow_only(spiral, ["Start", "PI", "End"])
+  require_type(spiral, "spiType", "clothoid")
+  side = read_side(spiral)
+  length = checked_length(spiral, number(spiral, "length"))
+  first = read_curvature(spiral, "radiusStart")
+  last = read_curvature(spiral, "radiusEnd")
+
+  // From a half turn on, the tangents no longer meet ahead, so the PI doesn't give the direction.
+  if (first + last) / 2.0 * length >= pi {
+    fail spiral.error("turns by 180 degrees or more, which isn't supported")
+  }
+
+  start = read_point(spiral, "Start")
+  azimuth = start.azimuth_to(read_point_apart(spiral, "PI", start))
+  Piece {
+    start: Pose { point: start, azimuth },
+    length,
+    shape: :clothoid(side * first, side * last),
+  }
+}
+
+fn require_type(piece: Element, name: Str, supported: Str) {
+  kind = attribute(piece, name)
+  if kind != supported {
+    fail piece.error("has the {name} \"{kind}\", and only \"{supported}\" is supported")
+  }
+}
+
+// Returns 1 for a right turn, and -1 for a left turn.
+fn read_side(piece: Element) -> F64 {
+  match attribute(piece, "rot") {
+    "cw" => 1.0
+    "ccw" => -1.0
+    else => fail piece.error("needs its rot to be cw or ccw")
+  }
+}
+
+fn read_curvature(spiral: Element, name: Str) -> F64 {
+  text = attribute(spiral, name)
+  if text == "INF" { return 0.0 }
+  if text.to_float() is some(radius) and radius >= min_length { return 1.0 / radius }
+  fail spiral.error("needs its {name} to be INF, or at least {min_length}")
+}
+
+fn checked_length(piece: Element, length: F64) -> F64 {
+  if length < min_length { fail piece.error("needs a length of at least {min_length}") }
+  length
+}
+
+// Any third number is an elevation, which is the profile's job.
+fn read_point(piece: Element, name: Str) -> Point {
+  element = only_child(piece, name)
+  match values.numbers(element) {
+    [north, east] | [north, east, _] => Point { north, east }
+    else => fail element.error("needs a northing and an easting")
+  }
+}
+
+// Reads the point that gives a piece its direction.
+fn read_point_apart(piece: Element, name: Str, start: Point) -> Point {
+  point = read_point(piece, name)
+  if point.distance_to(start) < min_length {
+    fail piece.error("has no direction, since its {name} is at its Start")
+  }
+
+  point
+}

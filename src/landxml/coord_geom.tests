@@ -1,0 +1,85 @@
+import /src/mismatch { Tolerances }
+
+const line = "<Line><Start>0 0</Start><End>0 100 7.5</End></Line>"
+
+// A quarter circle to the left, from the end of `line`.
+const curve =
+  `<Curve rot="ccw"><Start>0 100</Start><Center>50 100</Center><End>50 150</End></Curve>`
+
+// It heads north and turns right. The End is from the clothoid's series.
+const spiral = """
+  <Spiral spiType="clothoid" rot="cw" length="100" radiusStart="INF" radiusEnd="500">
+  <Start>0 0</Start><PI>66.701 0</PI><End>99.900046 3.330953</End></Spiral>
+  """
+
+fn read(pieces: Str) -> Centerline {
+  read_centerline(xml.parse("<CoordGeom>{pieces}</CoordGeom>"), 1000.0)
+}
+
+fn fits(pieces: Str) -> Bool {
+  read(pieces).mismatches(Tolerances { gap: 1e-6, angle: 1e-6, grade: 0.0 }).is_empty()
+}
+
+fn refusal(pieces: Str) -> Text {
+  _ = read(pieces) catch e { return e.message }
+  "accepted"
+}
+
+test "lines and arcs need only their coordinates" {
+  centerline = read("{line}<Feature><Property/></Feature>{curve}")
+  expect centerline.segments.map(segment => segment.start_station) == [1000.0, 1100.0]
+  expect centerline.end_station().is_near(1100.0 + 25.0 * pi, 1e-9)
+  expect fits(line + curve)
+}
+
+test "an arc can turn by more than half a circle" {
+  expect read(curve.replace("ccw", "cw")).end_station().is_near(1000.0 + 75.0 * pi, 1e-9)
+  expect not fits(line + curve.replace("ccw", "cw"))
+}
+
+test "a stated station is used" {
+  expect read(line.replace("<Line", "<Line staStart='1000.002'")).start_station() == 1000.002
+}
+
+test "a length, radius or side that contradicts the coordinates is a mismatch" {
+  expect fits(spiral)
+  expect fits(curve.replace("rot", "crvType='arc' radius='50' length='78.5398163' rot"))
+  expect not fits(line.replace("<Line", "<Line length='100.1'"))
+  expect not fits(curve.replace("rot", each("radius='51' rot", "length='78' rot")))
+  expect not fits(spiral.replace("cw", "ccw"))
+}
+
+test "geometry that isn't supported is refused" {
+  name = each("IrregularLine", "Chain", "vendor:Line")
+  expect refusal("{line}<{name}/>{curve}")
+    == "<{name}> isn't supported, and the stakes could be wrong without it"
+  expect refusal(line.replace("<End>", "<{name}/><End>")).starts_with("<{name}> isn't supported")
+  expect refusal(spiral.replace("clothoid", "bloss"))
+    == `<Spiral> has the spiType "bloss", and only "clothoid" is supported`
+  expect refusal(curve.replace("rot", "crvType='chord' rot"))
+    == `<Curve> has the crvType "chord", and only "arc" is supported`
+  expect refusal(spiral.replace("500", "15"))
+    == "<Spiral> turns by 180 degrees or more, which isn't supported"
+}
+
+test "a piece that's incomplete or out of range is refused" {
+  expect refusal("") == "<CoordGeom> has no lines, curves or spirals"
+  expect refusal(spiral.replace("spiType", "type")) == "<Spiral> has no spiType"
+  expect refusal(curve.replace("Center", "PI")) == "<Curve> has no <Center>"
+  expect refusal(line.replace("End", "Start")) == "<Line> has more than one <Start>"
+  expect refusal(curve.replace("ccw", "left")) == "<Curve> needs its rot to be cw or ccw"
+  expect refusal(line.replace("0 100 7.5", "0")) == "<End> needs a northing and an easting"
+  expect refusal(line.replace("100", each("NaN", "1e10", "1,5")))
+    == "<End> can only hold numbers within a billion of 0"
+  expect refusal(line.replace("100", "0"))
+    == "<Line> has no direction, since its End is at its Start"
+  expect refusal(spiral.replace(`"100"`, `"-1"`)) == "<Spiral> needs a length of at least 0.0001"
+  expect refusal(spiral.replace("INF", "0"))
+    == "<Spiral> needs its radiusStart to be INF, or at least 0.0001"
+  expect refusal(curve.replace("rot", "radius='-50' rot"))
+    == "<Curve> needs a radius of at least 0.0001"
+  expect refusal(line.replace("<Line", "<Line staStart='1e9'"))
+    == "<Line> ends beyond station one billion"
+  expect refusal(line + curve.replace("rot", "staStart='0' rot"))
+    == "<Curve> has a staStart that isn't after the previous piece's"
+}
