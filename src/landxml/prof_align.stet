@@ -1,0 +1,54 @@
+// Reads a ProfAlign, which is the road as seen from the side.
+import /src/profile { Profile, Vertex }
+import /src/xml { Element }
+import ./values { min_length }
+
+pub fn read_profile(design: Element) -> Profile {
+  // Nothing is skipped: apart from Features, each child is of a known kind, and becomes a vertex.
+  claim if succeeds {
+    design.children.all(child => child.name is "PVI" | "ParaCurve" | "UnsymParaCurve" | "Feature")
+      and result.vertices.size == design.children.count(child => child.name != "Feature")
+  }
+
+  var vertices = List<Vertex>()
+  for element in design.children {
+    if values.is_feature(element) { continue }
+    vertex = read_vertex(element)
+    if vertices.last() is some(previous) and vertex.station - previous.station < min_length {
+      fail element.error("needs a station that's after the previous one")
+    }
+
+    vertices.push(vertex)
+  }
+
+  if vertices.size < 2 { fail design.error("needs at least two points") }
+  if vertices[0].has_curve() or vertices[vertices.size - 1].has_curve() {
+    fail design.error("can't begin or end with a curve, which needs a slope on each side")
+  }
+
+  Profile { vertices }
+}
+
+fn read_vertex(element: Element) -> Vertex {
+  claim if succeeds { element.name is "PVI" | "ParaCurve" | "UnsymParaCurve" }
+
+  (length_in, length_out) = match element.name {
+    "PVI" => (0.0, 0.0)
+    "ParaCurve" => {
+      half = read_length(element, "length") / 2.0
+      (half, half)
+    }
+    "UnsymParaCurve" => (read_length(element, "lengthIn"), read_length(element, "lengthOut"))
+    else => fail values.unsupported(element)
+  }
+
+  [station, elevation] =
+    values.numbers(element) else fail element.error("needs a station and an elevation")
+  Vertex { station, elevation, length_in, length_out }
+}
+
+fn read_length(curve: Element, name: Str) -> F64 {
+  length = values.number(curve, name)
+  if length < 0.0 { fail curve.error("has a negative {name}") }
+  length
+}
