@@ -5,7 +5,7 @@ pub type Tolerance = F64 where 0.0 <= it <= 1e9, "has to be from 0 to a billion"
 // The gap is in the file's unit of length, the angle in degrees, and the grade in percent.
 pub data Tolerances { gap: Tolerance, angle: Tolerance, grade: Tolerance }
 
-pub type Kind = gap | kink | station_jump | missed_end | grade_break | overlap
+pub type Kind = gap | kink | station_jump | missed_end | wrong_length | grade_break | overlap
 
 pub data Mismatch { kind: Kind, station: F64, size: F64, allowed: F64 }
 

@@ -1,0 +1,47 @@
+// One road as its file describes it, before anything has checked that its pieces fit.
+import ./centerline { Centerline }
+import ./mismatch { Mismatch, Tolerances, check }
+import ./profile { Profile }
+import ./stations { Measure }
+
+pub table Unit | name_in_text: Str | column_suffix: Str {
+  meter        | "m"               | "_m"
+  foot         | "ft"              | "_ft"
+  survey_foot  | "US ft"           | "_usft"
+  unstated     | "units"           | ""
+}
+
+pub data Alignment {
+  unit: Unit,
+  stated_start: Measure,
+  stated_length: Measure?,
+  centerline: Centerline,
+  profile: Profile?,
+  unapplied: List<Text>,  // The names of its parts that shape the road beside the centerline
+}
+
+pub spec fn Alignment.fits(self, tolerances: Tolerances) -> Bool {
+  @centerline.is_smooth(tolerances)
+    and (if @profile is some(profile) { profile.is_smooth(tolerances) } else { true })
+    and @extent_mismatches(tolerances).is_empty()
+}
+
+pub fn Alignment.mismatches(self, tolerances: Tolerances) -> List<Mismatch> {
+  claim result.is_empty() == @fits(tolerances)
+
+  var found = @centerline.mismatches(tolerances) + @extent_mismatches(tolerances)
+  if @profile is some(profile) { found.append(profile.mismatches(tolerances)) }
+  found
+}
+
+// A piece that's missing from either end leaves no gap, so only the stated extent can reveal it.
+fn Alignment.extent_mismatches(self, tolerances: Tolerances) -> List<Mismatch> {
+  start = @centerline.start_station()
+  end = @centerline.end_station()
+  at_start = check(:station_jump, @stated_start, (start - @stated_start).abs(), tolerances.gap)
+  length = @stated_length else return at_start
+
+  // Each piece's length was rounded, and those errors add up.
+  allowed = tolerances.gap * F64(@centerline.segments.size)
+  at_start + check(:wrong_length, end, (end - start - length).abs(), allowed)
+}

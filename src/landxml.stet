@@ -1,0 +1,93 @@
+// Finds one alignment in a LandXML document, and reads it. Other alignments, surfaces and the like
+// only have to be well-formed XML.
+import ./alignment { Alignment, Unit }
+import ./landxml/coord_geom
+import ./landxml/prof_align
+import ./landxml/values { allow_only, only_child, optional_child }
+import ./xml { Element }
+
+// A name is only needed where the file has more than one to choose from.
+pub data Choice { alignment: Text? = none, profile: Text? = none }
+
+// The user's choice doesn't pick out exactly one of the file's alignments or profiles.
+pub data BadChoice { message: Text }
+
+// These don't move the centerline or its profile.
+const beside_centerline: List<Str> = ["Superelevation", "Cant", "CrossSects"]
+
+pub fn read(bytes: [u8], choice: Choice) -> Alignment {
+  root = xml.parse(bytes)
+  if root.name != "LandXML" {
+    fail root.error("is the root element, so this isn't LandXML")
+  }
+
+  element = choose(grandchildren(root, "Alignments", "Alignment"), choice.alignment, "alignment")
+    else fail root.error("has no <Alignment>")
+
+  // Start and AlignPIs only repeat what the CoordGeom says. A StaEquation is among those refused.
+  allow_only(element, beside_centerline + ["CoordGeom", "Profile", "Start", "AlignPIs"])
+  for child in element.children {
+    if child.name == "Profile" { allow_only(child, ["ProfAlign", "ProfSurf"]) }
+  }
+
+  design = choose(grandchildren(element, "Profile", "ProfAlign"), choice.profile, "profile")
+  stated_start = values.number(element, "staStart")
+  Alignment {
+    unit: read_unit(root),
+    stated_start,
+    stated_length: values.optional_number(element, "length"),
+    centerline: coord_geom.read_centerline(only_child(element, "CoordGeom"), stated_start),
+    profile: if design is some(chosen) { prof_align.read_profile(chosen) } else { none },
+    unapplied: beside_centerline
+      .filter(name => element.children.any(child => child.name == name))
+      .map(name => copy name),
+  }
+}
+
+fn grandchildren(parent: Element, group_name: Str, name: Str) -> List<Element> {
+  var found = List<Element>()
+  for group in parent.children {
+    if group.name == group_name {
+      found.append(group.children.filter(child => child.name == name))
+    }
+  }
+
+  found
+}
+
+// Returns none only if there's nothing to choose from, and no name was asked for.
+fn choose(candidates: [Element], wanted: Text?, kind: Str) -> Element? {
+  names = candidates.map(candidate => "\"{name_of(candidate)}\"").join(", ")
+  name = wanted else {
+    if candidates.size <= 1 { return candidates.first() }
+    fail BadChoice { message: "choose the {kind} with --{kind}: the file has {names}" }
+  }
+
+  match candidates.filter(candidate => name_of(candidate) == name) {
+    [only] => only
+    [_, second, ..] => fail second.error("has the same name as an earlier {kind}")
+    [] => {
+      others = if candidates.is_empty() { "none" } else { names }
+      fail BadChoice { message: "no {kind} is named \"{name}\": the file has {others}" }
+    }
+  }
+}
+
+fn name_of(element: Element) -> Str { element.attributes.get("name") else "" }
+
+fn read_unit(root: Element) -> Unit {
+  units = optional_child(root, "Units") else return :unstated
+  system = optional_child(units, "Metric") else only_child(units, "Imperial")
+  (unit, elevation_unit) = match values.attribute(system, "linearUnit") {
+    "meter" => (Unit.meter, "meter")
+    "foot" => (Unit.foot, "feet")
+    "USSurveyFoot" => (Unit.survey_foot, "feet")
+    else => fail system.error("needs its linearUnit to be meter, foot or USSurveyFoot")
+  }
+
+  if system.attributes.get("elevationUnit") is some(stated) and stated != elevation_unit {
+    fail system.error("has different units for lengths and elevations, which isn't supported")
+  }
+
+  unit
+}

@@ -1,0 +1,87 @@
+import ./mismatch { Kind, Tolerances }
+
+const geometry = "<CoordGeom><Line><Start>0 0</Start><End>100 0</End></Line></CoordGeom>"
+
+fn road(name: Str, more: Str = "") -> Text {
+  "<Alignment name='{name}' staStart='50' length='100'>{geometry}{more}</Alignment>"
+}
+
+fn level(name: Str, elevation: Int) -> Text {
+  "<ProfAlign name='{name}'><PVI>50 {elevation}</PVI><PVI>150 {elevation}</PVI></ProfAlign>"
+}
+
+fn document(roads: Str, units: Str = "<Metric linearUnit='meter'/>") -> Text {
+  "<LandXML version='1.2'><Units>{units}</Units><Alignments>{roads}</Alignments></LandXML>"
+}
+
+fn refusal(text: Str, choice: Choice = Choice {}) -> Text {
+  _ = read(text, choice) catch e {
+    return match e {
+      xml.Error(error) => error.message
+      BadChoice(bad) => bad.message
+    }
+  }
+
+  "accepted"
+}
+
+fn problems(text: Str) -> List<(Kind, F64, F64)> {
+  mismatches = read(text, Choice {}).mismatches(Tolerances { gap: 0.005, angle: 0.01, grade: 0.01 })
+  mismatches.map(found => (found.kind, found.station, found.size))
+}
+
+test "one of several alignments has to be chosen, and the others aren't read" {
+  text = document(road("A") + road("B", "<StaEquation/>"))
+  expect refusal(text) == `choose the alignment with --alignment: the file has "A", "B"`
+  expect refusal(text, Choice { alignment: "A" }) == "accepted"
+  expect refusal(text, Choice { alignment: "B" }).starts_with("<StaEquation> isn't supported")
+  expect refusal(text, Choice { alignment: "C" })
+    == `no alignment is named "C": the file has "A", "B"`
+  expect refusal(document(road("A") + road("A")), Choice { alignment: "A" })
+    == "<Alignment> has the same name as an earlier alignment"
+}
+
+test "one of several design profiles has to be chosen, and a ground profile isn't one" {
+  text =
+    document(road("A", "<Profile>{level("low", 1)}</Profile><Profile>{level("high", 2)}</Profile>"))
+  expect refusal(text) == `choose the profile with --profile: the file has "low", "high"`
+  expect read(text, Choice { profile: "high" }).profile?.elevation_at(70.0) == 2.0
+
+  ground = document(road("A", "<Profile><ProfSurf name='ground'/></Profile>"))
+  expect read(ground, Choice {}).profile is none
+  expect refusal(ground, Choice { profile: "ground" })
+    == `no profile is named "ground": the file has none`
+}
+
+test "a part of an alignment is either read, reported or refused" {
+  expect read(
+    document(road("A", "<Superelevation/><Feature/><Superelevation/>")),
+    Choice {},
+  ).unapplied == ["Superelevation"]
+  expect refusal(document(road("A", each("<Line/>", "<Profile><Line/></Profile>"))))
+    .starts_with("<Line> isn't supported")
+  expect refusal(document(road("A", geometry))) == "<Alignment> has more than one <CoordGeom>"
+}
+
+test "a file with no alignment is refused" {
+  expect refusal("<svg/>") == "<svg> is the root element, so this isn't LandXML"
+  expect refusal(document("")) == "<LandXML> has no <Alignment>"
+}
+
+test "lengths are in meters or feet" {
+  expect read(document(road("A"), "<Imperial linearUnit='USSurveyFoot'/>"), Choice {}).unit
+    == :survey_foot
+  expect read("<LandXML><Alignments>{road("A")}</Alignments></LandXML>", Choice {}).unit
+    == :unstated
+  expect refusal(document(road("A"), "<Metric linearUnit='kilometer'/>"))
+    == "<Metric> needs its linearUnit to be meter, foot or USSurveyFoot"
+  expect refusal(document(road("A"), "<Imperial linearUnit='foot' elevationUnit='meter'/>"))
+    == "<Imperial> has different units for lengths and elevations, which isn't supported"
+}
+
+test "a piece that's missing from either end is a mismatch" {
+  text = document(road("A"))
+  expect problems(text) == []
+  expect problems(text.replace("length='100'", "length='130'")) == [(:wrong_length, 150.0, 30.0)]
+  expect problems(text.replace("<Line>", "<Line staStart='70'>")) == [(:station_jump, 50.0, 20.0)]
+}
