@@ -1,0 +1,90 @@
+// An alignment whose pieces are known to fit. A table can only be made from one of these.
+import ./alignment { Alignment }
+import ./mismatch { Mismatch, Tolerances }
+import ./plan { Point }
+import ./stations { Length, Station, nearest_station }
+
+// A distance from the centerline, which is positive to the right when facing higher stations.
+pub type Offset = Length
+  where -1_000_000_000 <= it <= 1_000_000_000, "has to be within a billion of 0"
+
+pub data Rejected { mismatches: List<Mismatch> }
+
+pub type Road { pub readonly alignment: Alignment, pub readonly tolerances: Tolerances }
+  claim @alignment.fits(@tolerances)
+
+pub fn Road.new(alignment: Alignment, tolerances: Tolerances) -> Road {
+  claim succeeds == alignment.fits(tolerances)
+  claim if succeeds {
+    identical(result.alignment, alignment) and identical(result.tolerances, tolerances)
+  }
+
+  mismatches = alignment.mismatches(tolerances)
+  if not mismatches.is_empty() {
+    fail Rejected { mismatches: mismatches.sorted_by(mismatch => mismatch.station) }
+  }
+
+  Road { alignment, tolerances }
+}
+
+pub fn Road.start(self) -> Station { nearest_station(@alignment.centerline.start_station()) }
+
+pub fn Road.end(self) -> Station { nearest_station(@alignment.centerline.end_station()) }
+
+// The azimuth and the elevation are the centerline's, at any offset.
+pub data Stake { point: Point, azimuth: F64, elevation: F64? }
+
+pub fn Road.stake(self, station: Station, offset: Offset) -> Stake {
+  pose = @alignment.centerline.pose_at(station)
+  Stake {
+    point: pose.beside(F64(offset)),
+    azimuth: pose.azimuth,
+    elevation: @elevation_at(station),
+  }
+}
+
+// A profile's ends seldom match the centerline's exactly, so it reaches as much further as the gap
+// tolerance, and the rounding of a station.
+pub fn Road.elevation_at(self, station: Station) -> F64? {
+  profile = try @alignment.profile
+  reach = @tolerances.gap + 0.00005
+  if not (profile.start_station() - reach <= F64(station) <= profile.end_station() + reach) {
+    return none
+  }
+
+  profile.elevation_at(F64(station))
+}
+
+// Returns the names of the landmarks that are on the road, by station.
+pub fn Road.labels(self) -> Map<Station, List<Text>> {
+  var landmarks = @alignment.centerline.landmarks()
+  if @alignment.profile is some(profile) { landmarks.append(profile.landmarks()) }
+  var labels = Map<Station, List<Text>>()
+  for landmark in landmarks {
+    if @start() <= landmark.station <= @end() {
+      labels.get_or_insert(landmark.station, []).push(landmark.label)
+    }
+  }
+
+  labels
+}
+
+// Returns what the user should know about the table before anyone stakes from it.
+pub fn Road.warnings(self) -> List<Text> {
+  var warnings = @alignment.unapplied.map(name => {
+    "<{name}> isn't applied, so every elevation is the centerline's"
+  })
+
+  if @alignment.unit is :unstated { warnings.push("the file doesn't state its units") }
+  if @alignment.profile is some(profile) {
+    if @elevation_at(@start()) is none or @elevation_at(@end()) is none {
+      range =
+        "{nearest_station(profile.start_station())} to {nearest_station(profile.end_station())}"
+      warnings.push("the profile only covers stations {range}, so other elevations are left empty")
+    }
+  } else {
+    warnings.push("the alignment has no design profile, so the elevations are left empty")
+  }
+
+  warnings
+}

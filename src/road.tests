@@ -1,0 +1,49 @@
+import ./landxml
+import ./samples { profile_of, straight_road }
+
+fn read(text: Str) -> Road {
+  Road(landxml.read(text, landxml.Choice {}), Tolerances { gap: 0.005, angle: 0.01, grade: 0.01 })
+}
+
+test "a stake is beside the centerline, at the centerline's elevation" {
+  road = read(straight_road(profile_of("<PVI>1005 10</PVI><PVI>1105 12</PVI>")))
+  stake = road.stake(1030, 3.5)
+  expect stake.point.distance_to(Point { north: 496.5, east: 225.0 }) <= 1e-9
+  expect stake.elevation == 10.5
+  expect road.warnings() == []
+}
+
+test "a rejection lists the mismatches of the plan and the profile, in order of station" {
+  text = straight_road(profile_of("<PVI>1005 10</PVI><PVI>1055 11</PVI><PVI>1105 11</PVI>"))
+  _ = read(text.replace("<Line>", "<Line length='101'>")) catch Rejected(rejected) {
+    expect rejected.mismatches.map(found => (found.kind, found.station, found.size))
+      == [(:grade_break, 1055.0, 2.0), (:missed_end, 1106.0, 1.0)]
+    return
+  }
+
+  expect false
+}
+
+test "an elevation is never guessed beyond the profile and the tolerance" {
+  road = read(straight_road(profile_of("<PVI>1005.004 10</PVI><PVI>1050 10</PVI>")))
+  expect road.elevation_at(1005) == 10.0
+  expect road.elevation_at(1050.005) == 10.0
+  expect road.elevation_at(1050.0051) is none
+  expect road.warnings() == [
+    "the profile only covers stations 1005.0040 to 1050.0000, so other elevations are left empty",
+  ]
+}
+
+test "there's a warning for each thing that the table lacks" {
+  expect read(straight_road("<Superelevation/>").replace("Units", "Other")).warnings() == [
+    "<Superelevation> isn't applied, so every elevation is the centerline's",
+    "the file doesn't state its units",
+    "the alignment has no design profile, so the elevations are left empty",
+  ]
+}
+
+test "landmarks can share a station, and those off the road are left out" {
+  points = "<PVI>0 1</PVI><ParaCurve length='200'>1005 2</ParaCurve><PVI>2000 1</PVI>"
+  expect read(straight_road(profile_of(points))).labels()
+    == Map.of_pairs([(1005, ["BEGIN"]), (1105, ["END", "PVT"])])
+}
