@@ -8,7 +8,9 @@ pub data Segment { piece: Piece, start_station: Measure, end_station: Measure, s
 
 pub data Centerline { segments: List<Segment> }
   where segments.size > 0,
-    every i in 1..segments.size { segments[i - 1].start_station < segments[i].start_station }
+    every i in 1..segments.size { segments[i - 1].start_station < segments[i].start_station },
+    nearest_station(segments[0].start_station)
+      <= nearest_station(segments[segments.size - 1].end_station)
 
 pub fn Centerline.start_station(self) -> Measure { @segments[0].start_station }
 
@@ -74,18 +76,12 @@ fn joint_mismatches(before: Segment, after: Segment, tolerances: Tolerances) -> 
     + check(:station_jump, station, (after.start_station - station).abs(), tolerances.gap)
 }
 
-// Returns both ends of the road, and each joint.
+// Returns a landmark for each joint.
 pub fn Centerline.landmarks(self) -> List<Landmark> {
-  var landmarks: List<Landmark> = [
-    Landmark { station: nearest_station(@start_station()), label: "BEGIN" },
-  ]
-  for i in 1..@segments.size {
-    label = joint_label(@segments[i - 1].piece.shape, @segments[i].piece.shape)
-    landmarks.push(Landmark { station: nearest_station(@segments[i].start_station), label })
-  }
-
-  landmarks.push(Landmark { station: nearest_station(@end_station()), label: "END" })
-  landmarks
+  List.filled_by(@segments.size - 1, i => Landmark {
+    station: nearest_station(@segments[i + 1].start_station),
+    label: joint_label(@segments[i].piece.shape, @segments[i + 1].piece.shape),
+  })
 }
 
 // These are the surveyors' usual abbreviations, which README.md spells out.

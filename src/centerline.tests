@@ -81,7 +81,6 @@ test "a smooth chain is accepted, and each joint is named" {
 
   expect problems(centerline) == []
   landmarks = centerline.landmarks()
-  expect landmarks.map(landmark => landmark.label).join(" ")
-    == "BEGIN POT PC PCC PRC CS SS SC PT TS ST END"
-  for i, landmark in landmarks { expect F64(landmark.station) == 1000.0 + 100.0 * F64(i) }
+  expect landmarks.map(landmark => landmark.label).join(" ") == "POT PC PCC PRC CS SS SC PT TS ST"
+  for i, landmark in landmarks { expect F64(landmark.station) == 1100.0 + 100.0 * F64(i) }
 }

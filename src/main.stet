@@ -43,6 +43,13 @@ fn main() -> u8 {
 }
 
 fn run(options: Options) -> u8 {
+  // A file that's rejected prints no part of a table, and one that's accepted prints all of it.
+  claim if result == 0 { stakeout.print_table returned _ } else { Console.print never called }
+  claim never uses Stdout except [stakeout.print_table]
+  claim before stakeout.print_table(road, spacing, _) {
+    road.alignment.fits(options.tolerances()) and spacing == options.spacing
+  }
+
   bytes = io.reader_or_stdin(options.file.path()).read_all() catch e { return stop(2, "{e}") }
   choice = landxml.Choice { alignment: options.alignment, profile: options.profile }
   alignment = landxml.read(bytes, choice) catch e {

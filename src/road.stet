@@ -57,10 +57,18 @@ pub fn Road.elevation_at(self, station: Station) -> F64? {
 
 // Returns the names of the landmarks that are on the road, by station.
 pub fn Road.labels(self) -> Map<Station, List<Text>> {
+  claim result.has(@start()) and result.has(@end())
+  claim every station, _ in result { @start() <= station <= @end() }
+
   var landmarks = @alignment.centerline.landmarks()
   if @alignment.profile is some(profile) { landmarks.append(profile.landmarks()) }
   var labels = Map<Station, List<Text>>()
+  labels[@start()] = ["BEGIN"]
+  labels.get_or_insert(@end(), []).push("END")
   for landmark in landmarks {
+    invariant labels.has(@start()) and labels.has(@end())
+    invariant every station, _ in labels { @start() <= station <= @end() }
+
     if @start() <= landmark.station <= @end() {
       labels.get_or_insert(landmark.station, []).push(landmark.label)
     }

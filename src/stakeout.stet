@@ -4,15 +4,52 @@ import ./stations { Schedule, Spacing, Station }
 
 // Rows are printed as they're worked out, so a long table takes no more memory than a short one.
 pub fn print_table(road: Road, spacing: Spacing, offsets: [Offset]) {
+  // Every station is on the road, and comes after those before it.
+  claim before print_station(_, station, _, _) {
+    road.start() <= station <= road.end()
+      and every print_station(_, earlier, _, _) returned _ { earlier < station }
+  }
+
+  // Neither end is missing, and nor is any multiple of the spacing.
+  claim every station: Station {
+    if is_required(road, spacing, station) { print_station(_, station, _, _) returned _ }
+  }
+
+  // The spacing only chooses the stations. What's printed for one doesn't depend on it.
+  claim before print_station(given_road, _, given_offsets, _) {
+    identical(given_road, road) and given_offsets == offsets
+  }
+
   labels = road.labels()
   schedule = Schedule(spacing, labels.keys())
   Console.print(header(road))
   var station = schedule.first()
   loop {
-    label = labels.get(station)?.join(" ") else ""
-    for offset in offsets { Console.print("{row(road, station, offset)},{label}") }
+    invariant schedule.has(station)
+    invariant every print_station(_, earlier, _, _) returned _ { earlier < station }
+    invariant every earlier: Station {
+      if earlier < station and schedule.has(earlier) { print_station(_, earlier, _, _) returned _ }
+    }
+
+    print_station(road, station, offsets, labels.get(station)?.join(" ") else "")
     station = schedule.after(station) else break
   }
+}
+
+spec fn is_required(road: Road, spacing: Spacing, station: Station) -> Bool {
+  station == road.start()
+    or station == road.end()
+    or (road.start() < station < road.end() and station.units % spacing.units == 0)
+}
+
+fn print_station(road: Road, station: Station, offsets: [Offset], label: Str) {
+  // There's one row for each offset, in order.
+  claim Console.print.calls.size == offsets.size
+  claim before Console.print(line) {
+    line == row(road, station, offsets[Console.print.calls.size], label)
+  }
+
+  for offset in offsets { Console.print(row(road, station, offset, label)) }
 }
 
 fn header(road: Road) -> Text {
@@ -20,11 +57,11 @@ fn header(road: Road) -> Text {
   "station{unit},offset{unit},northing{unit},easting{unit},azimuth_deg,centerline_elevation{unit},point"
 }
 
-fn row(road: Road, station: Station, offset: Offset) -> Text {
+fn row(road: Road, station: Station, offset: Offset, label: Str) -> Text {
   stake = road.stake(station, offset)
   position = "{length_text(stake.point.north)},{length_text(stake.point.east)}"
   elevation = stake.elevation.map(length_text) else ""
-  "{station},{offset},{position},{azimuth_text(stake.azimuth)},{elevation}"
+  "{station},{offset},{position},{azimuth_text(stake.azimuth)},{elevation},{label}"
 }
 
 // Rounding first keeps a tiny negative number from printing as -0.0000.
