@@ -2,6 +2,7 @@
 // only have to be well-formed XML.
 import ./alignment { Alignment, Unit }
 import ./landxml/coord_geom
+import ./landxml/points { NamedPoints }
 import ./landxml/prof_align
 import ./landxml/values { allow_only, only_child, optional_child }
 import ./xml { Element }
@@ -31,12 +32,13 @@ pub fn read(bytes: [u8], choice: Choice) -> Alignment {
   }
 
   design = choose(grandchildren(element, "Profile", "ProfAlign"), choice.profile, "profile")
+  geometry = only_child(element, "CoordGeom")
   stated_start = values.number(element, "staStart")
   Alignment {
     unit: read_unit(root),
     stated_start,
     stated_length: values.optional_number(element, "length"),
-    centerline: coord_geom.read_centerline(only_child(element, "CoordGeom"), stated_start),
+    centerline: coord_geom.read_centerline(geometry, stated_start, NamedPoints(root)),
     profile: if design is some(chosen) { prof_align.read_profile(chosen) } else { none },
     unapplied: beside_centerline
       .filter(name => element.children.any(child => child.name == name))

@@ -7,9 +7,14 @@ import /src/centerline { Centerline, Segment }
 import /src/plan { Piece, Point, Pose }
 import /src/stations { Measure }
 import /src/xml { Element }
-import ./values { allow_only, attribute, min_length, number, only_child, optional_number }
+import ./points { NamedPoints }
+import ./values { allow_only, attribute, min_length, number, optional_number }
 
-pub fn read_centerline(geometry: Element, start_station: Measure) -> Centerline {
+pub fn read_centerline(
+  geometry: Element,
+  start_station: Measure,
+  points: NamedPoints,
+) -> Centerline {
   // Nothing is skipped: apart from Features, each child is of a known kind, and becomes a segment.
   claim if succeeds {
     geometry.children.all(child => child.name is "Line" | "Curve" | "Spiral" | "Feature")
@@ -19,7 +24,7 @@ pub fn read_centerline(geometry: Element, start_station: Measure) -> Centerline 
   var segments = List<Segment>()
   for element in geometry.children {
     if values.is_feature(element) { continue }
-    segment = read_segment(element, segments.last()?.end_station else start_station)
+    segment = read_segment(element, segments.last()?.end_station else start_station, points)
     if segments.last() is some(previous) and segment.start_station <= previous.start_station {
       fail element.error("has a staStart that isn't after the previous piece's")
     }
@@ -31,13 +36,13 @@ pub fn read_centerline(geometry: Element, start_station: Measure) -> Centerline 
   Centerline { segments }
 }
 
-fn read_segment(element: Element, previous_end: Measure) -> Segment {
+fn read_segment(element: Element, previous_end: Measure, points: NamedPoints) -> Segment {
   claim if succeeds { element.name is "Line" | "Curve" | "Spiral" }
 
   piece = match element.name {
-    "Line" => read_line(element)
-    "Curve" => read_arc(element)
-    "Spiral" => read_clothoid(element)
+    "Line" => read_line(element, points)
+    "Curve" => read_arc(element, points)
+    "Spiral" => read_clothoid(element, points)
     else => fail values.unsupported(element)
   }
 
@@ -45,30 +50,30 @@ fn read_segment(element: Element, previous_end: Measure) -> Segment {
   start_station = optional_number(element, "staStart") else previous_end
   end_station = Measure.of(start_station + piece.length)
     else fail element.error("ends beyond station one billion")
-  Segment { piece, start_station, end_station, stated_end: read_point(element, "End") }
+  Segment { piece, start_station, end_station, stated_end: points.read(element, "End") }
 }
 
-fn read_line(line: Element) -> Piece {
+fn read_line(line: Element, points: NamedPoints) -> Piece {
   allow_only(line, ["Start", "End"])
-  start = read_point(line, "Start")
-  end = read_point_apart(line, "End", start)
+  start = points.read(line, "Start")
+  end = read_point_apart(line, "End", start, points)
   length = checked_length(line, optional_number(line, "length") else start.distance_to(end))
   Piece { start: Pose { point: start, azimuth: start.azimuth_to(end) }, length, shape: :line }
 }
 
-fn read_arc(curve: Element) -> Piece {
+fn read_arc(curve: Element, points: NamedPoints) -> Piece {
   allow_only(curve, ["Start", "Center", "End", "PI"])
 
   // A curve of type "chord" is stationed along chords, and not along the arc.
   if curve.attributes.has("crvType") { require_type(curve, "crvType", "arc") }
   side = read_side(curve)
-  start = read_point(curve, "Start")
-  center = read_point_apart(curve, "Center", start)
+  start = points.read(curve, "Start")
+  center = read_point_apart(curve, "Center", start, points)
   radius = optional_number(curve, "radius") else center.distance_to(start)
   if radius < min_length { fail curve.error("needs a radius of at least {min_length}") }
 
   outward = center.azimuth_to(start)
-  sweep = (side * (center.azimuth_to(read_point(curve, "End")) - outward)).floor_mod(tau)
+  sweep = (side * (center.azimuth_to(points.read(curve, "End")) - outward)).floor_mod(tau)
   Piece {
     start: Pose { point: start, azimuth: outward + side * pi / 2.0 },
     length: checked_length(curve, optional_number(curve, "length") else radius * sweep),
@@ -76,7 +81,7 @@ fn read_arc(curve: Element) -> Piece {
   }
 }
 
-fn read_clothoid(spiral: Element) -> Piece {
+fn read_clothoid(spiral: Element, points: NamedPoints) -> Piece {
   allow_only(spiral, ["Start", "PI", "End"])
   require_type(spiral, "spiType", "clothoid")
   side = read_side(spiral)
@@ -89,8 +94,8 @@ fn read_clothoid(spiral: Element) -> Piece {
     fail spiral.error("turns by 180 degrees or more, which isn't supported")
   }
 
-  start = read_point(spiral, "Start")
-  azimuth = start.azimuth_to(read_point_apart(spiral, "PI", start))
+  start = points.read(spiral, "Start")
+  azimuth = start.azimuth_to(read_point_apart(spiral, "PI", start, points))
   Piece {
     start: Pose { point: start, azimuth },
     length,
@@ -126,18 +131,9 @@ fn checked_length(piece: Element, length: F64) -> F64 {
   length
 }
 
-// Any third number is an elevation, which is the profile's job.
-fn read_point(piece: Element, name: Str) -> Point {
-  element = only_child(piece, name)
-  match values.numbers(element) {
-    [north, east] | [north, east, _] => Point { north, east }
-    else => fail element.error("needs a northing and an easting")
-  }
-}
-
 // Reads the point that gives a piece its direction.
-fn read_point_apart(piece: Element, name: Str, start: Point) -> Point {
-  point = read_point(piece, name)
+fn read_point_apart(piece: Element, name: Str, start: Point, points: NamedPoints) -> Point {
+  point = points.read(piece, name)
   if point.distance_to(start) < min_length {
     fail piece.error("has no direction, since its {name} is at its Start")
   }

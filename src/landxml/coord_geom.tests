@@ -12,8 +12,20 @@ const spiral = """
   <Start>0 0</Start><PI>66.701 0</PI><End>99.900046 3.330953</End></Spiral>
   """
 
+const named_points = """
+  <LandXML>
+  <CgPoints><CgPoint name="a">0 0</CgPoint><CgPoint name="twice">1 1</CgPoint></CgPoints>
+  <CgPoints><CgPoints><CgPoint name="b">0 100 5</CgPoint></CgPoints></CgPoints>
+  <CgPoints><CgPoint name="twice">2 2</CgPoint><CgPoint name="unused">?</CgPoint></CgPoints>
+  </LandXML>
+  """
+
 fn read(pieces: Str) -> Centerline {
-  read_centerline(xml.parse("<CoordGeom>{pieces}</CoordGeom>"), 1000.0)
+  read_centerline(
+    xml.parse("<CoordGeom>{pieces}</CoordGeom>"),
+    1000.0,
+    NamedPoints(xml.parse(named_points)),
+  )
 }
 
 fn fits(pieces: Str) -> Bool {
@@ -82,4 +94,12 @@ test "a piece that's incomplete or out of range is refused" {
     == "<Line> ends beyond station one billion"
   expect refusal(line + curve.replace("rot", "staStart='0' rot"))
     == "<Curve> has a staStart that isn't after the previous piece's"
+}
+
+test "a point can refer to a CgPoint" {
+  expect read("<Line><Start pntRef='a'/><End pntRef='b'/></Line>") == read(line)
+  expect read(line.replace("<End>", "<End pntRef='a'>")) == read(line)
+  name = each("missing", "twice")
+  expect refusal("<Line><Start pntRef='a'/><End pntRef='{name}'/></Line>")
+    == "<End> refers to \"{name}\", which has to name exactly one <CgPoint>"
 }
