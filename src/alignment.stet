@@ -42,6 +42,6 @@ fn Alignment.extent_mismatches(self, tolerances: Tolerances) -> List<Mismatch> {
   length = @stated_length else return at_start
 
   // Each piece's length was rounded, and those errors add up.
-  allowed = tolerances.gap * F64(@centerline.segments.size)
+  allowed = (tolerances.gap * F64(@centerline.segments.size)).round_to(6)
   at_start + check(:wrong_length, end, (end - start - length).abs(), allowed)
 }

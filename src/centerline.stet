@@ -1,5 +1,5 @@
 // A road seen from above: a chain of pieces, each at its station.
-import ./mismatch { Mismatch, Tolerances, check }
+import ./mismatch { Mismatch, Tolerances, check, is_within }
 import ./plan { Piece, Point, Pose, Shape, angle_between }
 import ./stations { Landmark, Measure, Station, nearest_station }
 
@@ -33,14 +33,17 @@ pub spec fn Centerline.is_smooth(self, tolerances: Tolerances) -> Bool {
 }
 
 spec fn reaches_its_end(segment: Segment, tolerances: Tolerances) -> Bool {
-  segment.piece.end().point.distance_to(segment.stated_end) <= tolerances.gap
+  is_within(segment.piece.end().point.distance_to(segment.stated_end), tolerances.gap)
 }
 
 spec fn joins(before: Segment, after: Segment, tolerances: Tolerances) -> Bool {
   end = before.piece.end()
-  end.point.distance_to(after.piece.start.point) <= tolerances.gap
-    and angle_between(end.azimuth, after.piece.start.azimuth).to_degrees() <= tolerances.angle
-    and (after.start_station - before.end_station).abs() <= tolerances.gap
+  is_within(end.point.distance_to(after.piece.start.point), tolerances.gap)
+    and is_within(
+      angle_between(end.azimuth, after.piece.start.azimuth).to_degrees(),
+      tolerances.angle,
+    )
+    and is_within((after.start_station - before.end_station).abs(), tolerances.gap)
 }
 
 pub fn Centerline.mismatches(self, tolerances: Tolerances) -> List<Mismatch> {

@@ -35,8 +35,7 @@ fn two_lines(second: Pose, station: F64 = 100.0) -> Centerline {
 }
 
 fn problems(centerline: Centerline) -> List<(Kind, F64, F64)> {
-  centerline.mismatches(tolerances)
-    .map(found => (found.kind, found.station, found.size.round_to(6)))
+  centerline.mismatches(tolerances).map(found => (found.kind, found.station, found.size))
 }
 
 test "a mismatch has its kind, station and size" {

@@ -78,6 +78,22 @@ test "the user's tolerances decide whether a joint is rejected" with scenarios {
   })
 }
 
+test "a mismatch that equals its tolerance is accepted, however the floats round" with scenarios {
+  north = each("500.001", "499.999", "500.003", "499.997")
+  second = "<Line><Start>{north} 300</Start><End>{north} 400</End></Line>"
+  input = straight_road().replace("</CoordGeom>", "{second}</CoordGeom>")
+  tolerance = if north is "500.001" | "499.999" { "0.001" } else { "0.003" }
+  with_tool(() => {
+    expect run_command("- --gap-tolerance {tolerance}", input: input).exit_code == 0
+    expect run_command("- --gap-tolerance 0.000999", input: input).exit_code == 1
+    slope = profile_of("<PVI>1005 10.1</PVI><PVI>1055 10.2</PVI><PVI>1105 10.3</PVI>")
+    expect run_command(
+      "- --gap-tolerance 0 --grade-tolerance 0",
+      input: straight_road(slope),
+    ).exit_code == 0
+  })
+}
+
 test "a grade break has its own tolerance" with scenarios {
   input = straight_road(profile_of("<PVI>1005 10</PVI><PVI>1055 10.1</PVI><PVI>1105 10.1</PVI>"))
   with_tool(() => {

@@ -20,10 +20,16 @@ pub table Kind | quantity: Quantity | wording: Str {
 
 pub data Mismatch { kind: Kind, station: F64, size: F64, allowed: F64 }
 
+// Sizes are judged to six places, so that the floats' own error can't reject a mismatch that equals
+// its tolerance. A size that isn't a number is never within one.
+pub spec fn is_within(size: F64, allowed: F64) -> Bool { size.round_to(6) <= allowed }
+
 // Returns the mismatch if it's beyond what's allowed, and otherwise nothing.
 pub fn check(kind: Kind, station: F64, size: F64, allowed: F64) -> List<Mismatch> {
-  // Asking this way round also rejects a size that isn't a number.
-  if size <= allowed { [] } else { [Mismatch { kind, station, size, allowed }] }
+  claim result.is_empty() == is_within(size, allowed)
+
+  rounded = size.round_to(6)
+  if rounded <= allowed { [] } else { [Mismatch { kind, station, size: rounded, allowed }] }
 }
 
 pub fn Mismatch.describe(self, length_unit: Str) -> Text {
@@ -33,18 +39,7 @@ pub fn Mismatch.describe(self, length_unit: Str) -> Text {
     :grade => ("%", "--grade-tolerance")
   }
 
-  size = "{figure(@size)}{unit}"
-  limit = "{option} allows {figure(@allowed)}{unit}"
+  size = "{@size.without_exponent()}{unit}"
+  limit = "{option} allows {@allowed.without_exponent()}{unit}"
   "station {@station.round_to(4).to_fixed(4)}: {@kind.wording} by {size} ({limit})"
 }
-
-// Shows six places, or more for a number that would otherwise look like 0.
-fn figure(amount: F64) -> Text {
-  if amount < 1e-6 {
-    amount.round_to(15).without_exponent()
-  } else {
-    amount.round_to(6).without_exponent()
-  }
-}
-
-expect [0.0, 2.5e-9, 0.0500000001, 180.0].map(figure) == ["0", "0.0000000025", "0.05", "180"]

@@ -1,5 +1,5 @@
 // A road seen from the side: straight slopes between vertices, with parabolas at the corners.
-import ./mismatch { Mismatch, Tolerances, check }
+import ./mismatch { Mismatch, Tolerances, check, is_within }
 import ./stations { Landmark, Measure, nearest_station }
 
 // A point where two slopes meet. Its curve begins `length_in` before it and ends `length_out`
@@ -64,10 +64,10 @@ pub spec fn Profile.is_smooth(self, tolerances: Tolerances) -> Bool {
 
 // The vertex's curve doesn't run into the one before it, and there's no corner at the vertex.
 spec fn Profile.is_smooth_up_to(self, index: Int, tolerances: Tolerances) -> Bool {
-  @vertices[index - 1].curve_end() - @vertices[index].curve_start() <= tolerances.gap
+  is_within(@vertices[index - 1].curve_end() - @vertices[index].curve_start(), tolerances.gap)
     and (index == @vertices.size - 1
       or @vertices[index].has_curve()
-      or @grade_change(index).abs() * 100.0 <= tolerances.grade)
+      or is_within(@grade_change(index).abs() * 100.0, tolerances.grade))
 }
 
 pub fn Profile.mismatches(self, tolerances: Tolerances) -> List<Mismatch> {

@@ -15,7 +15,7 @@ fn crest(length_in: F64, length_out: F64) -> Profile {
 }
 
 fn problems(profile: Profile) -> List<(Kind, F64, F64)> {
-  profile.mismatches(tolerances).map(found => (found.kind, found.station, found.size.round_to(6)))
+  profile.mismatches(tolerances).map(found => (found.kind, found.station, found.size))
 }
 
 test "a symmetric curve follows the textbook's formula" {
