@@ -17,7 +17,8 @@ pub data BadChoice { message: Text }
 const beside_centerline: List<Str> = ["Superelevation", "Cant", "CrossSects"]
 
 pub fn read(bytes: [u8], choice: Choice) -> Alignment {
-  root = xml.parse(bytes)
+  // A terrain model can have millions of elements.
+  root = xml.parse(bytes, unwanted: ["Surfaces"])
   if root.name != "LandXML" {
     fail root.error("is the root element, so this isn't LandXML")
   }

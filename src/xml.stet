@@ -18,13 +18,18 @@ pub fn Element.error(self, problem: Str) -> Error {
 
 // Elements that have the root's namespace prefix lose it. Any others keep theirs, so that they
 // can't be taken for the document's own.
-pub fn parse(bytes: [u8]) -> Element {
+//
+// To save memory, an element whose name is in `unwanted` is checked, but kept with no children.
+pub fn parse(bytes: [u8], unwanted: [Str] = []) -> Element {
   text = decode(bytes)
-  var reader = Reader { input: scan.new(text), lines: scan.LineIndex.new(text) }
+  var reader = Reader { input: scan.new(text), lines: scan.LineIndex.new(text), unwanted }
   reader.skip_outside_root()
   if reader.input.eat("<!DOCTYPE") { fail reader.error("a DOCTYPE isn't supported") }
   if not reader.input.eat("<") { fail reader.error("expected an XML element") }
-  root = reader.read_element() catch TooDeep(_) { fail reader.error("elements nest too deeply") }
+  root = reader.read_element(is_wanted: true) catch TooDeep(_) {
+    fail reader.error("elements nest too deeply")
+  }
+
   reader.skip_outside_root()
   if not reader.input.is_at_end() { fail reader.error("there's more after the root element") }
   root
@@ -48,7 +53,12 @@ fn is_name_char(c: Char) -> Bool {
 }
 
 // `root_prefix` includes its colon, and is none until the root's name has been read.
-type Reader { input: scan.Scanner, lines: scan.LineIndex, root_prefix: Text? = none }
+type Reader {
+  input: scan.Scanner,
+  lines: scan.LineIndex,
+  unwanted: [Str],
+  root_prefix: Text? = none,
+}
 
 fn Reader.line(self) -> Int { @lines.line_at(@input.offset()) }
 
@@ -82,7 +92,7 @@ fn Reader.read_name(edit self) -> Text {
 }
 
 // Starts just after the element's <.
-fn Reader.read_element(edit self) -> Element {
+fn Reader.read_element(edit self, is_wanted: Bool) -> Element {
   max_depth 200
 
   line = @line()
@@ -91,6 +101,7 @@ fn Reader.read_element(edit self) -> Element {
   if @input.eat("/>") { return element }
   if not @input.eat(">") { fail @error("expected > to end <{tag}>") }
 
+  keeps_children = is_wanted and not @unwanted.has(element.name)
   loop {
     text = copy @input.eat_until('<')
     element.text.add(@unescape(text))
@@ -100,7 +111,8 @@ fn Reader.read_element(edit self) -> Element {
     if @input.eat("<![CDATA[") {
       element.text.add(@read_through("]]>"))
     } else if @input.eat("<") {
-      element.children.push(@read_element())
+      child = @read_element(is_wanted: keeps_children)
+      if keeps_children { element.children.push(child) }
     }
   }
 

@@ -53,3 +53,9 @@ test "a document that's cut short is never accepted" {
   whole = `<?xml?><a x="&lt;"><!-- c --><b>1</b><![CDATA[2]]><c/></a>`.bytes
   expect parse(whole[..each(0..whole.size)]) fails Error { .. }
 }
+
+test "what's inside an unwanted element is dropped, but still has to be well formed" {
+  expect outline(parse("<a><b><c><d/></c></b><c><d/></c></a>", unwanted: ["b"]))
+    == "(a|(b|)(c|(d|)))"
+  expect parse("<a><b><c></b></a>", unwanted: ["b"]) fails Error { .. }
+}
