@@ -132,3 +132,48 @@ test "a reader that goes away ends even a huge table" with scenarios {
     expect process.wait_for_exit(1m) == 141
   })
 }
+
+table Extreme     | text: Str {
+  zero            | "0"
+  denormal        | "5e-324"
+  smallest_length | "0.0001"
+  small           | "0.0002"
+  one             | "1"
+  ordinary        | "75"
+  negative        | "-75"
+  nearly_largest  | "999999000"
+  largest         | "1e9"
+  lowest          | "-1e9"
+  huge            | "1e308"
+}
+
+// Numbers in the example, as they are spelled there.
+table Place        | number: Str {
+  start_station    | `"1000"`
+  line_length      | `"50"`
+  spiral_length    | `"40"`
+  arc_length       | `"45"`
+  radius           | `"200"`
+  curve_length     | `"80"`
+  northing         | "5000.000000"
+  joint_northing   | "5043.826133"
+  vertex_station   | "1110"
+  vertex_elevation | "52.2"
+}
+
+test "extreme numbers and tolerances give a refusal, or a table of finite numbers" (
+  changes: [(Place, Extreme); 3],
+) with scenarios {
+  var input = copy mill_road
+  for (place, extreme) in changes {
+    quote = if place.number.starts_with("\"") { "\"" } else { "" }
+    input = input.replace(place.number, "{quote}{extreme.text}{quote}")
+  }
+
+  tolerances = "--gap-tolerance 1e9 --angle-tolerance 180 --grade-tolerance 1e9"
+  with_tool(() => {
+    outcome = run_command("- -s 100000000 -o 1000000000 {tolerances}", input: input)
+    expect outcome.exit_code == if outcome.stdout.is_empty() { 1 } else { 0 }
+    for word in ["NaN", "Infinity"] { expect not (outcome.stdout + outcome.stderr).contains(word) }
+  })
+}
