@@ -20,9 +20,11 @@ pub fn print_table(road: Road, spacing: Spacing, offsets: [Offset]) {
     identical(given_road, road) and given_offsets == offsets
   }
 
+  claim never uses Stdout except [print_header, print_station]
+
   labels = road.labels()
   schedule = Schedule(spacing, labels.keys())
-  Console.print(header(road))
+  print_header(road)
   var station = schedule.first()
   loop {
     invariant schedule.has(station)
@@ -52,9 +54,10 @@ fn print_station(road: Road, station: Station, offsets: [Offset], label: Str) {
   for offset in offsets { Console.print(row(road, station, offset, label)) }
 }
 
-fn header(road: Road) -> Text {
+fn print_header(road: Road) {
   unit = road.alignment.unit.column_suffix
-  "station{unit},offset{unit},northing{unit},easting{unit},azimuth_deg,centerline_elevation{unit},point"
+  position = "station{unit},offset{unit},northing{unit},easting{unit}"
+  Console.print("{position},azimuth_deg,centerline_elevation{unit},point")
 }
 
 fn row(road: Road, station: Station, offset: Offset, label: Str) -> Text {
