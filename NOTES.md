@@ -18,3 +18,25 @@
 5. The table has both ends of the road and every multiple of my spacing between them, once each
    and in order, and no station off the road.
 6. A rejected file prints no part of a table.
+
+## Other rules
+- Directions come from coordinates: a line's Start and End, an arc's Start and Center, and a
+  spiral's Start and PI. A file with coarsely rounded coordinates may need looser tolerances.
+- A stated `length` or `radius` is used in place of the one that the coordinates imply. The piece
+  then has to reach its own End within the gap tolerance.
+- A piece's stated `staStart` is used, and has to be within the gap tolerance of the station where
+  the previous piece ends. The first piece's is compared with the alignment's.
+- The alignment's stated `length` has to match its pieces, within the gap tolerance for each piece.
+- Vertical curves may overlap each other, or the profile's ends, by the gap tolerance at most.
+- A profile's first and last slopes are continued by the gap tolerance, and no further.
+- All mismatches are listed, by station. Of other faults, only the first is reported.
+- Stations, spacings and offsets have four decimal places. A named point is staked at its station
+  as rounded to those, and a joint's station belongs to the piece that starts there.
+- An offset is measured square to the centerline, even if it reaches past the center of a curve.
+- Coordinates, stations and lengths have to be within a billion of 0, where a float still holds four
+  places. A piece's length and radius, and the step between a profile's points, are at least 0.0001.
+- A file with no `Units` gets a warning, and no unit in its column names. One whose `elevationUnit`
+  differs from its unit of length is refused.
+- The `version` of LandXML isn't checked, since anything unknown in the alignment is refused.
+- A point that has both coordinates and a `pntRef` uses its coordinates.
+- XML that nests more than 200 deep is refused.
