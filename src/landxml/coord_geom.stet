@@ -15,9 +15,9 @@ pub fn read_centerline(
   start_station: Measure,
   points: NamedPoints,
 ) -> Centerline {
-  // Nothing is skipped: apart from Features, each child is of a known kind, and becomes a segment.
+  // Nothing is skipped: apart from Features, each child is understood, and becomes a segment.
   claim if succeeds {
-    geometry.children.all(child => child.name is "Line" | "Curve" | "Spiral" | "Feature")
+    (every child in geometry.children { child.name == "Feature" or is_known_piece(child) })
       and result.segments.size == geometry.children.count(child => child.name != "Feature")
   }
 
@@ -36,8 +36,19 @@ pub fn read_centerline(
   Centerline { segments }
 }
 
+// This spells the names out again, so that a slip in a reader's list can't change it too.
+pub spec fn is_known_piece(piece: Element) -> Bool {
+  piece.name is "Line" | "Curve" | "Spiral" and every child in piece.children {
+    match (piece.name[..], child.name[..]) {
+      (_, "Feature") | ("Curve", "PI") => true
+      (_, "Start" | "End") | ("Curve", "Center") | ("Spiral", "PI") => values.is_leaf(child)
+      else => false
+    }
+  }
+}
+
 fn read_segment(element: Element, previous_end: Measure, points: NamedPoints) -> Segment {
-  claim if succeeds { element.name is "Line" | "Curve" | "Spiral" }
+  claim if succeeds { is_known_piece(element) }
 
   piece = match element.name {
     "Line" => read_line(element, points)

@@ -74,6 +74,22 @@ test "geometry that isn't supported is refused" {
     == "<Spiral> turns by 180 degrees or more, which isn't supported"
 }
 
+test "geometry inside a piece, or inside one of its points, is refused" {
+  piece = each(line, curve, spiral, "<Line><Start pntRef='a'></Start><End>0 100</End></Line>")
+  name = each("Line", "Curve", "Spiral", "Chain", "PntList2D")
+  before = each("<End>", "</Start>", "</End>")
+  expect refusal(piece.replace(before, "<{name}/>{before}"))
+    == "<{name}> isn't supported, and the stakes could be wrong without it"
+  expect read(piece.replace(before, "<Feature/>{before}")) == read(piece)
+}
+
+test "each kind of piece has only its own points" {
+  expect read(curve.replace("<End>", "<PI>0 150</PI><End>")) == read(curve)
+  expect refusal(line.replace("<End>", "<PI/><End>")).starts_with("<PI> isn't supported")
+  expect refusal(each(line, spiral).replace("<End>", "<Center/><End>"))
+    .starts_with("<Center> isn't supported")
+}
+
 test "a piece that's incomplete or out of range is refused" {
   expect refusal("") == "<CoordGeom> has no lines, curves or spirals"
   expect refusal(spiral.replace("spiType", "type")) == "<Spiral> has no spiType"

@@ -24,6 +24,12 @@ fn NamedPoints.add_children(edit self, parent: Element) {
 
 // Reads the child of `piece` that has this name. Its own coordinates come before its pntRef.
 pub fn NamedPoints.read(self, piece: Element, name: Str) -> Point {
+  claim if succeeds {
+    every child in piece.children {
+      if child.name == name { values.is_leaf(child) }
+    }
+  }
+
   element = values.only_child(piece, name)
   if element.text.is_blank() and element.attributes.get("pntRef") is some(reference) {
     values.allow_only(element, [])

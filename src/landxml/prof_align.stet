@@ -4,9 +4,9 @@ import /src/xml { Element }
 import ./values { min_length }
 
 pub fn read_profile(design: Element) -> Profile {
-  // Nothing is skipped: apart from Features, each child is of a known kind, and becomes a vertex.
+  // Nothing is skipped: apart from Features, each child is understood, and becomes a vertex.
   claim if succeeds {
-    design.children.all(child => child.name is "PVI" | "ParaCurve" | "UnsymParaCurve" | "Feature")
+    (every child in design.children { child.name == "Feature" or is_known_vertex(child) })
       and result.vertices.size == design.children.count(child => child.name != "Feature")
   }
 
@@ -29,8 +29,12 @@ pub fn read_profile(design: Element) -> Profile {
   Profile { vertices }
 }
 
+pub spec fn is_known_vertex(element: Element) -> Bool {
+  element.name is "PVI" | "ParaCurve" | "UnsymParaCurve" and values.is_leaf(element)
+}
+
 fn read_vertex(element: Element) -> Vertex {
-  claim if succeeds { element.name is "PVI" | "ParaCurve" | "UnsymParaCurve" }
+  claim if succeeds { is_known_vertex(element) }
 
   (length_in, length_out) = match element.name {
     "PVI" => (0.0, 0.0)

@@ -26,6 +26,13 @@ test "a circular vertical curve is refused" {
     == "<CircCurve> isn't supported, and the stakes could be wrong without it"
 }
 
+test "geometry inside a vertex is refused" {
+  name = each("PVI", "ParaCurve", "UnsymParaCurve")
+  lengths = "length='8' lengthIn='2' lengthOut='6'"
+  expect refusal(between_ends("<{name} {lengths}>100 13<CircCurve/></{name}>"))
+    == "<CircCurve> isn't supported, and the stakes could be wrong without it"
+}
+
 test "a profile that's incomplete or out of order is refused" {
   expect refusal("<PVI>0 10</PVI>") == "<ProfAlign> needs at least two points"
   expect refusal(between_ends("<PVI>100</PVI>")) == "<PVI> needs a station and an elevation"

@@ -8,6 +8,11 @@ pub const min_length = 0.0001
 // A Feature holds a vendor's notes. It can be anywhere, and is never geometry.
 pub fn is_feature(element: Element) -> Bool { element.name == "Feature" }
 
+// It holds no other element, apart from Features.
+pub spec fn is_leaf(element: Element) -> Bool {
+  every child in element.children { child.name == "Feature" }
+}
+
 pub fn unsupported(element: Element) -> xml.Error {
   element.error("isn't supported, and the stakes could be wrong without it")
 }
