@@ -21,8 +21,25 @@ pub fn read_centerline(
       and result.segments.size == geometry.children.count(child => child.name != "Feature")
   }
 
+  // Each segment comes from its own element, in the file's order.
+  claim if succeeds {
+    are_read_from(
+      result.segments,
+      values.without_features(geometry.children),
+      start_station,
+      points,
+    )
+  }
+
   var segments = List<Segment>()
-  for element in geometry.children {
+  for at, element in geometry.children {
+    invariant are_read_from(
+      segments,
+      values.without_features(geometry.children[..at]),
+      start_station,
+      points,
+    )
+
     if values.is_feature(element) { continue }
     segment = read_segment(element, segments.last()?.end_station else start_station, points)
     if segments.last() is some(previous) and segment.start_station <= previous.start_station {
@@ -34,6 +51,18 @@ pub fn read_centerline(
 
   if segments.is_empty() { fail geometry.error("has no lines, curves or spirals") }
   Centerline { segments }
+}
+
+spec fn are_read_from(
+  segments: [Segment],
+  elements: [Element],
+  start_station: Measure,
+  points: NamedPoints,
+) -> Bool {
+  segments.size == elements.size and every i, element in elements {
+    previous_end = if i == 0 { start_station } else { segments[i - 1].end_station }
+    read_segment(element, previous_end, points) returns segment and identical(segments[i], segment)
+  }
 }
 
 // This spells the names out again, so that a slip in a reader's list can't change it too.
@@ -49,6 +78,27 @@ pub spec fn is_known_piece(piece: Element) -> Bool {
 
 fn read_segment(element: Element, previous_end: Measure, points: NamedPoints) -> Segment {
   claim if succeeds { is_known_piece(element) }
+
+  // The segment has its element's kind, ends and station.
+  claim if succeeds {
+    match result.piece.shape {
+      :line => element.name == "Line"
+      :arc(_) => element.name == "Curve"
+      :clothoid(_, _) => element.name == "Spiral"
+    }
+  }
+
+  claim if succeeds {
+    identical(result.piece.start.point, points.read(element, "Start"))
+      and identical(result.stated_end, points.read(element, "End"))
+      and result.start_station == (optional_number(element, "staStart") else previous_end)
+      and result.end_station == result.start_station + result.piece.length
+  }
+
+  // A length that's stated is the one that's used.
+  claim if succeeds and element.attributes.has("length") {
+    result.piece.length == number(element, "length")
+  }
 
   piece = match element.name {
     "Line" => read_line(element, points)

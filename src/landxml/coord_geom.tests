@@ -53,6 +53,11 @@ test "a stated station is used" {
   expect read(line.replace("<Line", "<Line staStart='1000.002'")).start_station() == 1000.002
 }
 
+test "pieces keep the file's order, even if they repeat or would join in another" {
+  segments = read("{curve}<Feature/>{spiral}{line}{line}<Feature/>").segments
+  expect segments.map(segment => segment.stated_end.east) == [150.0, 3.330953, 100.0, 100.0]
+}
+
 test "a length, radius or side that contradicts the coordinates is a mismatch" {
   expect fits(spiral)
   expect fits(curve.replace("rot", "crvType='arc' radius='50' length='78.5398163' rot"))

@@ -10,8 +10,15 @@ pub fn read_profile(design: Element) -> Profile {
       and result.vertices.size == design.children.count(child => child.name != "Feature")
   }
 
+  // Each vertex comes from its own element, in the file's order.
+  claim if succeeds {
+    are_read_from(result.vertices, values.without_features(design.children))
+  }
+
   var vertices = List<Vertex>()
-  for element in design.children {
+  for at, element in design.children {
+    invariant are_read_from(vertices, values.without_features(design.children[..at]))
+
     if values.is_feature(element) { continue }
     vertex = read_vertex(element)
     if vertices.last() is some(previous) and vertex.station - previous.station < min_length {
@@ -29,12 +36,21 @@ pub fn read_profile(design: Element) -> Profile {
   Profile { vertices }
 }
 
+spec fn are_read_from(vertices: [Vertex], elements: [Element]) -> Bool {
+  vertices.size == elements.size and every i, element in elements {
+    read_vertex(element) returns vertex and identical(vertices[i], vertex)
+  }
+}
+
 pub spec fn is_known_vertex(element: Element) -> Bool {
   element.name is "PVI" | "ParaCurve" | "UnsymParaCurve" and values.is_leaf(element)
 }
 
 fn read_vertex(element: Element) -> Vertex {
   claim if succeeds { is_known_vertex(element) }
+  claim if succeeds {
+    values.numbers(element) == [result.station, result.elevation]
+  }
 
   (length_in, length_out) = match element.name {
     "PVI" => (0.0, 0.0)

@@ -8,6 +8,10 @@ pub const min_length = 0.0001
 // A Feature holds a vendor's notes. It can be anywhere, and is never geometry.
 pub fn is_feature(element: Element) -> Bool { element.name == "Feature" }
 
+pub spec fn without_features(elements: [Element]) -> [Element] {
+  elements.filter(element => element.name != "Feature")
+}
+
 // It holds no other element, apart from Features.
 pub spec fn is_leaf(element: Element) -> Bool {
   every child in element.children { child.name == "Feature" }
