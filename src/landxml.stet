@@ -17,6 +17,16 @@ pub data BadChoice { message: Text }
 const beside_centerline: List<Str> = ["Superelevation", "Cant", "CrossSects"]
 
 pub fn read(bytes: [u8], choice: Choice) -> Alignment {
+  // The result is read from the alignment that the user chose, or else from the file's only one.
+  claim if succeeds {
+    xml.parse(bytes, unwanted: ["Surfaces"]) returns root
+      and any element in grandchildren(root, "Alignments", "Alignment") {
+        is_chosen(element, grandchildren(root, "Alignments", "Alignment"), choice.alignment)
+          and read_alignment(root, element, choice.profile) returns alignment
+          and identical(result, alignment)
+      }
+  }
+
   // A terrain model can have millions of elements.
   root = xml.parse(bytes, unwanted: ["Surfaces"])
   if root.name != "LandXML" {
@@ -25,6 +35,48 @@ pub fn read(bytes: [u8], choice: Choice) -> Alignment {
 
   element = choose(grandchildren(root, "Alignments", "Alignment"), choice.alignment, "alignment")
     else fail root.error("has no <Alignment>")
+  read_alignment(root, element, choice.profile)
+}
+
+fn read_alignment(root: Element, element: Element, profile_name: Text?) -> Alignment {
+  // No geometry stands where it wouldn't be read.
+  claim if succeeds {
+    every part in element.children { is_known_part(part) }
+  }
+
+  // The centerline is read from its CoordGeom, and there's no second one.
+  claim if succeeds {
+    element.children.count(part => part.name == "CoordGeom") == 1
+      and every part in element.children {
+        if part.name == "CoordGeom" {
+          coord_geom.read_centerline(
+            part,
+            result.stated_start,
+            NamedPoints(root),
+          ) returns centerline and identical(result.centerline, centerline)
+        }
+      }
+  }
+
+  // The profile is read from the chosen ProfAlign, and is only missing if there isn't one.
+  claim if succeeds {
+    designs = grandchildren(element, "Profile", "ProfAlign")
+    if result.profile is some(profile) {
+      any design in designs {
+        is_chosen(design, designs, profile_name)
+          and prof_align.read_profile(design) returns read_profile
+          and identical(profile, read_profile)
+      }
+    } else {
+      designs.is_empty() and profile_name is none
+    }
+  }
+
+  // The start and the length that the pieces are checked against are the file's.
+  claim if succeeds {
+    result.stated_start == values.number(element, "staStart")
+      and result.stated_length == values.optional_number(element, "length")
+  }
 
   // Start and AlignPIs only repeat what the CoordGeom says. A StaEquation is among those refused.
   allow_only(element, beside_centerline + ["CoordGeom", "Profile", "Start", "AlignPIs"])
@@ -32,7 +84,7 @@ pub fn read(bytes: [u8], choice: Choice) -> Alignment {
     if child.name == "Profile" { allow_only(child, ["ProfAlign", "ProfSurf"]) }
   }
 
-  design = choose(grandchildren(element, "Profile", "ProfAlign"), choice.profile, "profile")
+  design = choose(grandchildren(element, "Profile", "ProfAlign"), profile_name, "profile")
   geometry = only_child(element, "CoordGeom")
   stated_start = values.number(element, "staStart")
   Alignment {
@@ -47,7 +99,31 @@ pub fn read(bytes: [u8], choice: Choice) -> Alignment {
   }
 }
 
+// This spells the names out again, so that a slip in the reader's lists can't change it too.
+spec fn is_known_part(part: Element) -> Bool {
+  match part.name {
+    "CoordGeom" | "Start" | "AlignPIs" | "Feature" => true
+    "Superelevation" | "Cant" | "CrossSects" => true
+    "Profile" => every child in part.children { child.name is "ProfAlign" | "ProfSurf" | "Feature" }
+    else => false
+  }
+}
+
+spec fn is_chosen(element: Element, candidates: [Element], wanted: Text?) -> Bool {
+  if wanted is some(name) {
+    name_of(element) == name and candidates.count(other => name_of(other) == name) == 1
+  } else {
+    candidates.size == 1
+  }
+}
+
 fn grandchildren(parent: Element, group_name: Str, name: Str) -> List<Element> {
+  claim identical(result, parent.children.flat_map(group => if group.name == group_name {
+    group.children.filter(child => child.name == name)
+  } else {
+    []
+  }))
+
   var found = List<Element>()
   for group in parent.children {
     if group.name == group_name {
@@ -60,6 +136,14 @@ fn grandchildren(parent: Element, group_name: Str, name: Str) -> List<Element> {
 
 // Returns none only if there's nothing to choose from, and no name was asked for.
 fn choose(candidates: [Element], wanted: Text?, kind: Str) -> Element? {
+  claim if succeeds {
+    if result is some(chosen) {
+      is_chosen(chosen, candidates, wanted) and any other in candidates { identical(other, chosen) }
+    } else {
+      candidates.is_empty() and wanted is none
+    }
+  }
+
   names = candidates.map(candidate => "\"{name_of(candidate)}\"").join(", ")
   name = wanted else {
     if candidates.size <= 1 { return candidates.first() }

@@ -41,6 +41,18 @@ test "one of several alignments has to be chosen, and the others aren't read" {
     == "<Alignment> has the same name as an earlier alignment"
 }
 
+test "the chosen alignment has its own pieces and profile, whichever group it's in" {
+  group = each(0..3)
+  roads = List.filled_by(3, i => {
+    road("{i}", "<Profile>{level("design", i)}</Profile>").replace("100 0", "100 {i}")
+  })
+
+  alignment =
+    read(document(roads.join("</Alignments><Alignments>")), Choice { alignment: "{group}" })
+  expect alignment.centerline.segments.map(segment => segment.stated_end.east) == [F64(group)]
+  expect alignment.profile?.elevation_at(70.0) == F64(group)
+}
+
 test "one of several design profiles has to be chosen, and a ground profile isn't one" {
   text =
     document(road("A", "<Profile>{level("low", 1)}</Profile><Profile>{level("high", 2)}</Profile>"))
@@ -63,6 +75,36 @@ test "a part of an alignment is either read, reported or refused" {
   expect refusal(document(road("A", geometry))) == "<Alignment> has more than one <CoordGeom>"
 }
 
+test "geometry is refused anywhere but in a CoordGeom or a ProfAlign" {
+  name = each(
+    "Line",
+    "Curve",
+    "Spiral",
+    "IrregularLine",
+    "Chain",
+    "StaEquation",
+    "PVI",
+    "ParaCurve",
+    "UnsymParaCurve",
+    "CircCurve",
+    "Surfaces",
+  )
+  stray = each("<{name}/>", "<Profile>{level("A", 1)}<{name}/></Profile>")
+  expect refusal(document(road("A", stray)))
+    == "<{name}> isn't supported, and the stakes could be wrong without it"
+}
+
+test "a ProfAlign or a CoordGeom in the wrong place is refused" {
+  expect refusal(document(road("A", level("A", 1)))).starts_with("<ProfAlign> isn't supported")
+  expect refusal(document(road("A", "<Profile>{geometry}</Profile>")))
+    .starts_with("<CoordGeom> isn't supported")
+}
+
+test "what only repeats the geometry changes nothing" {
+  more = each("<Start>7 7</Start>", "<AlignPIs><AlignPI/></AlignPIs>", "<Feature/>")
+  expect read(document(road("A", more)), Choice {}) == read(document(road("A")), Choice {})
+}
+
 test "a file with no alignment is refused" {
   expect refusal("<svg/>") == "<svg> is the root element, so this isn't LandXML"
   expect refusal(document("")) == "<LandXML> has no <Alignment>"
@@ -73,6 +115,9 @@ test "lengths are in meters or feet" {
     == :survey_foot
   expect read("<LandXML><Alignments>{road("A")}</Alignments></LandXML>", Choice {}).unit
     == :unstated
+  feet = each("foot", "USSurveyFoot")
+  expect refusal(document(road("A"), "<Imperial linearUnit='{feet}' elevationUnit='feet'/>"))
+    == "accepted"
   expect refusal(document(road("A"), "<Metric linearUnit='kilometer'/>"))
     == "<Metric> needs its linearUnit to be meter, foot or USSurveyFoot"
   expect refusal(document(road("A"), "<Imperial linearUnit='foot' elevationUnit='meter'/>"))
