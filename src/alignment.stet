@@ -1,6 +1,6 @@
 // One road as its file describes it, before anything has checked that its pieces fit.
 import ./centerline { Centerline }
-import ./mismatch { Mismatch, Tolerances, check }
+import ./mismatch { Mismatch, Tolerances, check, is_within }
 import ./profile { Profile }
 import ./stations { Measure }
 
@@ -23,7 +23,20 @@ pub data Alignment {
 pub spec fn Alignment.fits(self, tolerances: Tolerances) -> Bool {
   @centerline.is_smooth(tolerances)
     and (if @profile is some(profile) { profile.is_smooth(tolerances) } else { true })
-    and @extent_mismatches(tolerances).is_empty()
+    and @has_stated_start(tolerances)
+    and @has_stated_length(tolerances)
+}
+
+spec fn Alignment.has_stated_start(self, tolerances: Tolerances) -> Bool {
+  is_within((@centerline.segments[0].start_station - @stated_start).abs(), tolerances.gap)
+}
+
+// The length may be out by the gap tolerance for each piece.
+spec fn Alignment.has_stated_length(self, tolerances: Tolerances) -> Bool {
+  stated = @stated_length else return true
+  segments = @centerline.segments
+  length = segments[segments.size - 1].end_station - segments[0].start_station
+  is_within((length - stated).abs(), (tolerances.gap * F64(segments.size)).round_to(6))
 }
 
 pub fn Alignment.mismatches(self, tolerances: Tolerances) -> List<Mismatch> {
@@ -36,6 +49,8 @@ pub fn Alignment.mismatches(self, tolerances: Tolerances) -> List<Mismatch> {
 
 // A piece that's missing from either end leaves no gap, so only the stated extent can reveal it.
 fn Alignment.extent_mismatches(self, tolerances: Tolerances) -> List<Mismatch> {
+  claim result.is_empty() == (@has_stated_start(tolerances) and @has_stated_length(tolerances))
+
   start = @centerline.start_station()
   end = @centerline.end_station()
   at_start = check(:station_jump, @stated_start, (start - @stated_start).abs(), tolerances.gap)

@@ -130,3 +130,29 @@ test "a piece that's missing from either end is a mismatch" {
   expect problems(text.replace("length='100'", "length='130'")) == [(:wrong_length, 150.0, 30.0)]
   expect problems(text.replace("<Line>", "<Line staStart='70'>")) == [(:station_jump, 50.0, 20.0)]
 }
+
+test "the first piece may start within the gap tolerance of the alignment, on either side" {
+  text = document(road("A"))
+  expect problems(text.replace("<Line>", "<Line staStart='{each("49.995", "50.005")}'>")) == []
+  expect problems(text.replace("<Line>", "<Line staStart='{each("49.9949", "50.0051")}'>"))
+    == [(:station_jump, 50.0, 0.0051)]
+}
+
+// A road that's 100 long, in `count` equal lines.
+fn road_in_pieces(count: Int, stated_length: F64) -> Text {
+  step = 100 / count
+  lines = List.filled_by(count, i => {
+    "<Line><Start>{i * step} 0</Start><End>{(i + 1) * step} 0</End></Line>"
+  })
+
+  pieces = "<CoordGeom>{lines.join("")}</CoordGeom>"
+  document("<Alignment staStart='50' length='{stated_length}'>{pieces}</Alignment>")
+}
+
+test "the stated length may be out by the gap tolerance for each piece, and no more" {
+  (count, allowed, too_much) = each((1, 0.005, 0.0051), (2, 0.01, 0.0101), (20, 0.1, 0.1001))
+  side = each(1.0, -1.0)
+  expect problems(road_in_pieces(count, 100.0 + side * allowed)) == []
+  expect problems(road_in_pieces(count, 100.0 + side * too_much))
+    == [(:wrong_length, 150.0, too_much)]
+}

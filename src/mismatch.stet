@@ -24,6 +24,12 @@ pub data Mismatch { kind: Kind, station: F64, size: F64, allowed: F64 }
 // its tolerance. A size that isn't a number is never within one.
 pub spec fn is_within(size: F64, allowed: F64) -> Bool { size.round_to(6) <= allowed }
 
+// Judging to six places never moves a verdict by more than a millionth.
+pub proof fn rounding_is_harmless(size: F64, allowed: Tolerance) {
+  claim if size > allowed + 1e-6 { not is_within(size, allowed) }
+  claim if 0.0 <= size < allowed - 1e-6 { is_within(size, allowed) }
+}
+
 // Returns the mismatch if it's beyond what's allowed, and otherwise nothing.
 pub fn check(kind: Kind, station: F64, size: F64, allowed: F64) -> List<Mismatch> {
   claim result.is_empty() == is_within(size, allowed)
