@@ -39,8 +39,15 @@ spec fn Alignment.has_stated_length(self, tolerances: Tolerances) -> Bool {
   is_within((length - stated).abs(), (tolerances.gap * F64(segments.size)).round_to(6))
 }
 
+// `found` has each mismatch of the plan and the profile, with its station and size.
+pub spec fn Alignment.is_listed_in(self, found: [Mismatch], tolerances: Tolerances) -> Bool {
+  @centerline.is_listed_in(found, tolerances)
+    and if @profile is some(profile) { profile.is_listed_in(found, tolerances) } else { true }
+}
+
 pub fn Alignment.mismatches(self, tolerances: Tolerances) -> List<Mismatch> {
   claim result.is_empty() == @fits(tolerances)
+  claim @is_listed_in(result, tolerances)
 
   var found = @centerline.mismatches(tolerances) + @extent_mismatches(tolerances)
   if @profile is some(profile) { found.append(profile.mismatches(tolerances)) }

@@ -1,5 +1,5 @@
 // A road seen from above: a chain of pieces, each at its station.
-import ./mismatch { Mismatch, Tolerances, check, is_within }
+import ./mismatch { Mismatch, Tolerances, check, is_listed, is_within }
 import ./plan { Piece, Point, Pose, Shape, angle_between }
 import ./stations { Landmark, Measure, Station, nearest_station }
 
@@ -46,11 +46,44 @@ spec fn joins(before: Segment, after: Segment, tolerances: Tolerances) -> Bool {
     and is_within((after.start_station - before.end_station).abs(), tolerances.gap)
 }
 
+pub spec fn Centerline.is_listed_in(self, found: [Mismatch], tolerances: Tolerances) -> Bool {
+  (every segment in @segments { end_is_listed(found, segment, tolerances) })
+    and every i in 1..@segments.size {
+      joint_is_listed(found, @segments[i - 1], @segments[i], tolerances)
+    }
+}
+
+spec fn end_is_listed(found: [Mismatch], segment: Segment, tolerances: Tolerances) -> Bool {
+  miss = segment.piece.end().point.distance_to(segment.stated_end)
+  is_listed(found, :missed_end, segment.end_station, miss, tolerances.gap)
+}
+
+spec fn joint_is_listed(
+  found: [Mismatch],
+  before: Segment,
+  after: Segment,
+  tolerances: Tolerances,
+) -> Bool {
+  end = before.piece.end()
+  gap = end.point.distance_to(after.piece.start.point)
+  kink = angle_between(end.azimuth, after.piece.start.azimuth).to_degrees()
+  jump = (after.start_station - before.end_station).abs()
+  is_listed(found, :gap, before.end_station, gap, tolerances.gap)
+    and is_listed(found, :kink, before.end_station, kink, tolerances.angle)
+    and is_listed(found, :station_jump, before.end_station, jump, tolerances.gap)
+}
+
 pub fn Centerline.mismatches(self, tolerances: Tolerances) -> List<Mismatch> {
   claim result.is_empty() == @is_smooth(tolerances)
+  claim @is_listed_in(result, tolerances)
 
   var found = List<Mismatch>()
   for i, segment in @segments {
+    invariant every j in 0..i { end_is_listed(found, @segments[j], tolerances) }
+    invariant every j in 1..i {
+      joint_is_listed(found, @segments[j - 1], @segments[j], tolerances)
+    }
+
     if i > 0 {
       found.append(joint_mismatches(@segments[i - 1], segment, tolerances))
     }
@@ -65,6 +98,7 @@ pub fn Centerline.mismatches(self, tolerances: Tolerances) -> List<Mismatch> {
 // This measures from where the earlier piece really leads, since that's where its stakes will be.
 fn joint_mismatches(before: Segment, after: Segment, tolerances: Tolerances) -> List<Mismatch> {
   claim result.is_empty() == joins(before, after, tolerances)
+  claim joint_is_listed(result, before, after, tolerances)
 
   end = before.piece.end()
   start = after.piece.start

@@ -4,7 +4,7 @@ import cli
 import io
 import system
 import ./landxml
-import ./mismatch { Tolerance, Tolerances }
+import ./mismatch { Mismatch, Tolerance, Tolerances }
 import ./road { Offset, Rejected, Road }
 import ./stakeout
 import ./stations { Spacing }
@@ -50,6 +50,9 @@ fn run(options: Options) -> u8 {
     road.alignment.fits(options.tolerances()) and spacing == options.spacing
   }
 
+  // The user is told of each mismatch.
+  claim after Road.new(_, _) failed rejected { tell_mismatches(rejected.mismatches, _) returned _ }
+
   bytes = io.reader_or_stdin(options.file.path()).read_all() catch e { return stop(2, "{e}") }
   choice = landxml.Choice { alignment: options.alignment, profile: options.profile }
   alignment = landxml.read(bytes, choice) catch e {
@@ -60,7 +63,7 @@ fn run(options: Options) -> u8 {
   }
 
   road = Road(alignment, options.tolerances()) catch Rejected(rejected) {
-    for mismatch in rejected.mismatches { tell(mismatch.describe(alignment.unit.name_in_text)) }
+    tell_mismatches(rejected.mismatches, alignment.unit.name_in_text)
     return stop(1, "the alignment is rejected")
   }
 
@@ -68,6 +71,13 @@ fn run(options: Options) -> u8 {
   offsets: List<Offset> = if options.offsets.is_empty() { [0] } else { options.offsets }
   stakeout.print_table(road, options.spacing, offsets)
   0
+}
+
+fn tell_mismatches(mismatches: [Mismatch], length_unit: Str) {
+  claim tell.calls.size == mismatches.size
+  claim before tell(message) { message == mismatches[tell.calls.size].describe(length_unit) }
+
+  for mismatch in mismatches { tell(mismatch.describe(length_unit)) }
 }
 
 fn tell(message: Str) { Log.line("stakeout: {system.unquoted_line(message)}") }

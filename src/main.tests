@@ -78,6 +78,38 @@ test "the user's tolerances decide whether a joint is rejected" with scenarios {
   })
 }
 
+test "every kind of mismatch is told at once, by station and in the file's unit" with scenarios {
+  pieces = """
+    <Line staStart="1005.25"><Start>500 200</Start><End>500 300</End></Line>
+    <Line staStart="1106" length="99"><Start>501 300</Start><End>601 300</End></Line>
+    """
+
+  points = """
+    <PVI>1005 10</PVI><ParaCurve length="60">1025 11</ParaCurve><PVI>1125 11</PVI><PVI>1205 13</PVI>
+    """
+
+  input = """
+    <LandXML><Units><Imperial linearUnit="USSurveyFoot"/></Units><Alignments>
+    <Alignment staStart="1005" length="190"><CoordGeom>{pieces}</CoordGeom>{profile_of(points)}
+    </Alignment></Alignments></LandXML>
+    """
+
+  gap_limit = "US ft (--gap-tolerance allows 0.005 US ft)"
+  with_tool(() => {
+    expect run_command("-", input: input) == rejection([
+      "station 995.0000: a vertical curve overruns its neighbor in the profile by 10 {gap_limit}",
+      "station 1005.0000: the stations jump by 0.25 {gap_limit}",
+      "station 1105.2500: the pieces miss each other by 1 {gap_limit}",
+      "station 1105.2500: the pieces differ in direction by 90 degrees (--angle-tolerance allows 0.01 degrees)",
+      "station 1105.2500: the stations jump by 0.75 {gap_limit}",
+      "station 1125.0000: the grade changes, with no vertical curve, by 2.5% (--grade-tolerance allows 0.01%)",
+      "station 1205.0000: the piece that ends here misses its own End point by 1 {gap_limit}",
+      "station 1205.0000: the pieces' total length differs from the alignment's by 9.75 US ft (--gap-tolerance allows 0.01 US ft)",
+      "the alignment is rejected",
+    ])
+  })
+}
+
 test "a mismatch that equals its tolerance is accepted, however the floats round" with scenarios {
   north = each("500.001", "499.999", "500.003", "499.997")
   second = "<Line><Start>{north} 300</Start><End>{north} 400</End></Line>"

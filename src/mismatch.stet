@@ -30,9 +30,23 @@ pub proof fn rounding_is_harmless(size: F64, allowed: Tolerance) {
   claim if 0.0 <= size < allowed - 1e-6 { is_within(size, allowed) }
 }
 
+// The size is within what's allowed, or else `found` has it, with its kind and station.
+pub spec fn is_listed(
+  found: [Mismatch],
+  kind: Kind,
+  station: F64,
+  size: F64,
+  allowed: F64,
+) -> Bool {
+  is_within(size, allowed) or any mismatch in found {
+    identical(mismatch, Mismatch { kind, station, size: size.round_to(6), allowed })
+  }
+}
+
 // Returns the mismatch if it's beyond what's allowed, and otherwise nothing.
 pub fn check(kind: Kind, station: F64, size: F64, allowed: F64) -> List<Mismatch> {
   claim result.is_empty() == is_within(size, allowed)
+  claim is_listed(result, kind, station, size, allowed)
 
   rounded = size.round_to(6)
   if rounded <= allowed { [] } else { [Mismatch { kind, station, size: rounded, allowed }] }

@@ -1,5 +1,5 @@
 // A road seen from the side: straight slopes between vertices, with parabolas at the corners.
-import ./mismatch { Mismatch, Tolerances, check, is_within }
+import ./mismatch { Mismatch, Tolerances, check, is_listed, is_within }
 import ./stations { Landmark, Measure, nearest_station }
 
 // A point where two slopes meet. Its curve begins `length_in` before it and ends `length_out`
@@ -70,11 +70,38 @@ spec fn Profile.is_smooth_up_to(self, index: Int, tolerances: Tolerances) -> Boo
       or is_within(@grade_change(index).abs() * 100.0, tolerances.grade))
 }
 
+pub spec fn Profile.is_listed_in(self, found: [Mismatch], tolerances: Tolerances) -> Bool {
+  every i in 1..@vertices.size { @vertex_is_listed(found, i, tolerances) }
+}
+
+spec fn Profile.vertex_is_listed(
+  self,
+  found: [Mismatch],
+  index: Int,
+  tolerances: Tolerances,
+) -> Bool {
+  vertex = @vertices[index]
+  overlap = @vertices[index - 1].curve_end() - vertex.curve_start()
+  is_listed(found, :overlap, vertex.curve_start(), overlap, tolerances.gap)
+    and (index == @vertices.size - 1
+      or vertex.has_curve()
+      or is_listed(
+        found,
+        :grade_break,
+        vertex.station,
+        @grade_change(index).abs() * 100.0,
+        tolerances.grade,
+      ))
+}
+
 pub fn Profile.mismatches(self, tolerances: Tolerances) -> List<Mismatch> {
   claim result.is_empty() == @is_smooth(tolerances)
+  claim @is_listed_in(result, tolerances)
 
   var found = List<Mismatch>()
   for i in 1..@vertices.size {
+    invariant every j in 1..i { @vertex_is_listed(found, j, tolerances) }
+
     vertex = @vertices[i]
     overlap = @vertices[i - 1].curve_end() - vertex.curve_start()
     found.append(check(:overlap, vertex.curve_start(), overlap, tolerances.gap))

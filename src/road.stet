@@ -19,6 +19,8 @@ pub fn Road.new(alignment: Alignment, tolerances: Tolerances) -> Road {
     identical(result.alignment, alignment) and identical(result.tolerances, tolerances)
   }
 
+  claim if fails Rejected(rejected) { alignment.is_listed_in(rejected.mismatches, tolerances) }
+
   mismatches = alignment.mismatches(tolerances)
   if not mismatches.is_empty() {
     fail Rejected { mismatches: mismatches.sorted_by(mismatch => mismatch.station) }
