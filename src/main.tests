@@ -50,6 +50,27 @@ test "each offset has a row, and a warning stays out of the table" with scenario
   })
 }
 
+test "elevations are left empty on both sides of a short profile" with scenarios {
+  table_text = """
+    station_m,offset_m,northing_m,easting_m,azimuth_deg,centerline_elevation_m,point
+    1005.0000,0.0000,500.0000,200.0000,90.000000,,BEGIN
+    1020.0000,0.0000,500.0000,215.0000,90.000000,,
+    1040.0000,0.0000,500.0000,235.0000,90.000000,10.1000,
+    1060.0000,0.0000,500.0000,255.0000,90.000000,10.3000,
+    1080.0000,0.0000,500.0000,275.0000,90.000000,,
+    1100.0000,0.0000,500.0000,295.0000,90.000000,,
+    1105.0000,0.0000,500.0000,300.0000,90.000000,,END
+    """
+
+  input = straight_road(profile_of("<PVI>1030 10</PVI><PVI>1070 10.4</PVI>"))
+  with_tool(() => {
+    expect run_command("-", input: input) == CommandResult {
+      stdout: table_text + "\n",
+      stderr: "stakeout: warning: the profile only covers stations 1030.0000 to 1070.0000, so other elevations are left empty\n",
+    }
+  })
+}
+
 type Tenths = Int where 10 <= it <= 500
 
 test "a point's row is the same at any spacing" (tenths: Tenths, times: u8, offset: i8)

@@ -26,6 +26,10 @@ pub fn Profile.start_station(self) -> Measure { @vertices[0].station }
 
 pub fn Profile.end_station(self) -> Measure { @vertices[@vertices.size - 1].station }
 
+pub spec fn Profile.covers(self, station: F64, margin: F64) -> Bool {
+  @vertices[0].station - margin <= station <= @vertices[@vertices.size - 1].station + margin
+}
+
 // Beyond the profile's ends, this continues the first or the last slope.
 pub fn Profile.elevation_at(self, station: F64) -> F64 {
   slope = @vertices[1..@vertices.size - 1].partition_point(inner => inner.station <= station)

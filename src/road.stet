@@ -37,6 +37,8 @@ pub fn Road.end(self) -> Station { nearest_station(@alignment.centerline.end_sta
 pub data Stake { point: Point, azimuth: F64, elevation: F64? }
 
 pub fn Road.stake(self, station: Station, offset: Offset) -> Stake {
+  claim identical(result.elevation, @elevation_at(station))
+
   pose = @alignment.centerline.pose_at(station)
   Stake {
     point: pose.beside(F64(offset)),
@@ -48,6 +50,18 @@ pub fn Road.stake(self, station: Station, offset: Offset) -> Stake {
 // A profile's ends seldom match the centerline's exactly, so it reaches as much further as the gap
 // tolerance, and the rounding of a station.
 pub fn Road.elevation_at(self, station: Station) -> F64? {
+  // An elevation is never guessed: it's the profile's, and from no further out than that.
+  claim if result is some(elevation) {
+    @alignment.profile is some(design)
+      and identical(elevation, design.elevation_at(F64(station)))
+      and design.covers(F64(station), margin: @tolerances.gap + 0.00005)
+  }
+
+  // Nor is one left out where the profile has it.
+  claim if @alignment.profile is some(design) and design.covers(F64(station), margin: 0.0) {
+    result is not none
+  }
+
   profile = try @alignment.profile
   reach = @tolerances.gap + 0.00005
   if not (profile.start_station() - reach <= F64(station) <= profile.end_station() + reach) {
@@ -81,6 +95,22 @@ pub fn Road.labels(self) -> Map<Station, List<Text>> {
 
 // Returns what the user should know about the table before anyone stakes from it.
 pub fn Road.warnings(self) -> List<Text> {
+  // If any station on the road has no elevation, the user is told.
+  claim every station: Station {
+    if @start() <= station <= @end() and @elevation_at(station) is none {
+      any warning in result { warning.ends_with("elevations are left empty") }
+    }
+  }
+
+  prove every station: Station {
+    if @start() <= station <= @end() { F64(@start()) <= F64(station) <= F64(@end()) }
+  } by {
+    if @start() <= station <= @end() {
+      stations.floats_keep_order(@start(), station)
+      stations.floats_keep_order(station, @end())
+    }
+  }
+
   var warnings = @alignment.unapplied.map(name => {
     "<{name}> isn't applied, so every elevation is the centerline's"
   })

@@ -34,6 +34,25 @@ test "an elevation is never guessed beyond the profile and the tolerance" {
   ]
 }
 
+test "an elevation is never guessed before the profile starts" {
+  road = read(straight_road(profile_of("<PVI>1060 10</PVI><PVI>1104.996 10</PVI>")))
+  expect road.elevation_at(each(1005, 1059, 1059.9949)) is none
+  expect road.elevation_at(1059.995) == 10.0
+  expect road.elevation_at(1105) == 10.0
+  expect road.warnings() == [
+    "the profile only covers stations 1060.0000 to 1104.9960, so other elevations are left empty",
+  ]
+}
+
+test "a profile that's wholly off the road gives no elevation, and a warning" {
+  (first, last) = each((0, 1000), (1110, 2000))
+  road = read(straight_road(profile_of("<PVI>{first} 10</PVI><PVI>{last} 10</PVI>")))
+  expect road.stake(each(1005, 1050, 1105), 0).elevation is none
+  expect road.warnings() == [
+    "the profile only covers stations {first}.0000 to {last}.0000, so other elevations are left empty",
+  ]
+}
+
 test "there's a warning for each thing that the table lacks" {
   expect read(straight_road("<Superelevation/>").replace("Units", "Other")).warnings() == [
     "<Superelevation> isn't applied, so every elevation is the centerline's",

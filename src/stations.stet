@@ -17,6 +17,12 @@ pub fn nearest_station(distance: Measure) -> Station {
   Length.units(units)
 }
 
+pub proof fn floats_keep_order(lower: Station, higher: Station) {
+  require lower <= higher
+
+  claim F64(lower) <= F64(higher)
+}
+
 // A point of the design that's staked at any spacing, such as the start of a curve.
 pub data Landmark { station: Station, label: Text }
 
