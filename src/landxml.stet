@@ -78,6 +78,13 @@ fn read_alignment(root: Element, element: Element, profile_name: Text?) -> Align
       and result.stated_length == values.optional_number(element, "length")
   }
 
+  // A part that shapes the road, but isn't applied, is named for a warning.
+  claim if succeeds {
+    every part in element.children {
+      if part.name is "Superelevation" | "Cant" | "CrossSects" { result.unapplied.has(part.name) }
+    }
+  }
+
   // Start and AlignPIs only repeat what the CoordGeom says. A StaEquation is among those refused.
   allow_only(element, beside_centerline + ["CoordGeom", "Profile", "Start", "AlignPIs"])
   for child in element.children {

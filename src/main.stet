@@ -53,6 +53,9 @@ fn run(options: Options) -> u8 {
   // The user is told of each mismatch.
   claim after Road.new(_, _) failed rejected { tell_mismatches(rejected.mismatches, _) returned _ }
 
+  // No table is printed until its warnings have been.
+  claim before stakeout.print_table(road, _, _) { tell_warnings(road) returned _ }
+
   bytes = io.reader_or_stdin(options.file.path()).read_all() catch e { return stop(2, "{e}") }
   choice = landxml.Choice { alignment: options.alignment, profile: options.profile }
   alignment = landxml.read(bytes, choice) catch e {
@@ -67,7 +70,7 @@ fn run(options: Options) -> u8 {
     return stop(1, "the alignment is rejected")
   }
 
-  for warning in road.warnings() { tell("warning: {warning}") }
+  tell_warnings(road)
   offsets: List<Offset> = if options.offsets.is_empty() { [0] } else { options.offsets }
   stakeout.print_table(road, options.spacing, offsets)
   0
@@ -78,6 +81,13 @@ fn tell_mismatches(mismatches: [Mismatch], length_unit: Str) {
   claim before tell(message) { message == mismatches[tell.calls.size].describe(length_unit) }
 
   for mismatch in mismatches { tell(mismatch.describe(length_unit)) }
+}
+
+fn tell_warnings(road: Road) {
+  claim tell.calls.size == road.warnings().size
+  claim before tell(message) { message == "warning: {road.warnings()[tell.calls.size]}" }
+
+  for warning in road.warnings() { tell("warning: {warning}") }
 }
 
 fn tell(message: Str) { Log.line("stakeout: {system.unquoted_line(message)}") }

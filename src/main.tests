@@ -50,6 +50,28 @@ test "each offset has a row, and a warning stays out of the table" with scenario
   })
 }
 
+test "every warning is told, and the table is still printed" with scenarios {
+  input = straight_road("<CrossSects/><Cant/><Superelevation/>").replace("Units", "Other")
+  table_text = """
+    station,offset,northing,easting,azimuth_deg,centerline_elevation,point
+    1005.0000,0.0000,500.0000,200.0000,90.000000,,BEGIN
+    1105.0000,0.0000,500.0000,300.0000,90.000000,,END
+    """
+
+  warnings = """
+    stakeout: warning: <Superelevation> isn't applied, so every elevation is the centerline's
+    stakeout: warning: <Cant> isn't applied, so every elevation is the centerline's
+    stakeout: warning: <CrossSects> isn't applied, so every elevation is the centerline's
+    stakeout: warning: the file doesn't state its units
+    stakeout: warning: the alignment has no design profile, so the elevations are left empty
+    """
+
+  with_tool(() => {
+    expect run_command("- -s 500", input: input)
+      == CommandResult { stdout: table_text + "\n", stderr: warnings + "\n" }
+  })
+}
+
 test "elevations are left empty on both sides of a short profile" with scenarios {
   table_text = """
     station_m,offset_m,northing_m,easting_m,azimuth_deg,centerline_elevation_m,point

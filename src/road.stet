@@ -95,6 +95,10 @@ pub fn Road.labels(self) -> Map<Station, List<Text>> {
 
 // Returns what the user should know about the table before anyone stakes from it.
 pub fn Road.warnings(self) -> List<Text> {
+  claim every name in @alignment.unapplied {
+    result.has("<{name}> isn't applied, so every elevation is the centerline's")
+  }
+
   // If any station on the road has no elevation, the user is told.
   claim every station: Station {
     if @start() <= station <= @end() and @elevation_at(station) is none {

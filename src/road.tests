@@ -61,6 +61,13 @@ test "there's a warning for each thing that the table lacks" {
   ]
 }
 
+test "each part that isn't applied has a warning of its own" {
+  name = each("Superelevation", "Cant", "CrossSects")
+  level = profile_of("<PVI>1005 10</PVI><PVI>1105 10</PVI>")
+  expect read(straight_road("{level}<{name}><Anything/></{name}>")).warnings()
+    == ["<{name}> isn't applied, so every elevation is the centerline's"]
+}
+
 test "landmarks can share a station, and those off the road are left out" {
   points = "<PVI>0 1</PVI><ParaCurve length='200'>1005 2</ParaCurve><PVI>2000 1</PVI>"
   expect read(straight_road(profile_of(points))).labels()
