@@ -3,6 +3,7 @@
 import cli
 import io
 import system
+import ./alignment { Alignment }
 import ./landxml
 import ./mismatch { Mismatch, Tolerance, Tolerances }
 import ./road { Offset, Rejected, Road }
@@ -34,10 +35,21 @@ Options is cli.Cli {
 }
 
 fn Options.tolerances(self) -> Tolerances {
+  claim result.gap == @gap_tolerance
+    and result.angle == @angle_tolerance
+    and result.grade == @grade_tolerance
+
   Tolerances { gap: @gap_tolerance, angle: @angle_tolerance, grade: @grade_tolerance }
 }
 
 fn main() -> u8 {
+  claim before run(options) {
+    any cli.read<Options>(_, _, _, _, _) returned given { identical(options, given) }
+  }
+
+  claim run.calls.size <= 1
+  claim never uses Stdout except [run, cli.read, cli.report]
+
   options = cli.read<Options>("stakeout") catch e { return cli.report(e) }
   run(options)
 }
@@ -46,8 +58,20 @@ fn run(options: Options) -> u8 {
   // A file that's rejected prints no part of a table, and one that's accepted prints all of it.
   claim if result == 0 { stakeout.print_table returned _ } else { Console.print never called }
   claim never uses Stdout except [stakeout.print_table]
-  claim before stakeout.print_table(road, spacing, _) {
-    road.alignment.fits(options.tolerances()) and spacing == options.spacing
+  claim stakeout.print_table.calls.size <= 1
+
+  // The table is of the road in the user's file, at their spacing and offsets.
+  claim before stakeout.print_table(road, spacing, offsets) {
+    is_from_file(road.alignment, options)
+      and identical(road.tolerances, options.tolerances())
+      and road.alignment.fits(options.tolerances())
+      and spacing == options.spacing
+      and if options.offsets.is_empty() { offsets == [0] } else { offsets == options.offsets }
+  }
+
+  // A road that's read, and that fits the user's tolerances, isn't rejected.
+  claim every landxml.read(_, _) returned alignment {
+    (result == 0) == alignment.fits(options.tolerances())
   }
 
   // The user is told of each mismatch.
@@ -74,6 +98,20 @@ fn run(options: Options) -> u8 {
   offsets: List<Offset> = if options.offsets.is_empty() { [0] } else { options.offsets }
   stakeout.print_table(road, options.spacing, offsets)
   0
+}
+
+// The alignment was read from all the bytes of the file that the user named, by the user's choice.
+spec fn is_from_file(alignment: Alignment, options: Options) -> Bool {
+  any landxml.read(bytes, choice) returned found {
+    identical(found, alignment)
+      and choice.alignment == options.alignment
+      and choice.profile == options.profile
+      and any io.Reader.read_all(reader, _) returned contents {
+        contents == bytes and any io.reader_or_stdin(path) returned opened {
+          identical(path, options.file.path()) and identical(opened, reader)
+        }
+      }
+  }
 }
 
 fn tell_mismatches(mismatches: [Mismatch], length_unit: Str) {

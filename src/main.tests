@@ -107,6 +107,32 @@ test "a point's row is the same at any spacing" (tenths: Tenths, times: u8, offs
   })
 }
 
+test "the offsets are staked in the order given, however many there are" with scenarios {
+  offsets = [7, -2, 0, 7, -30]
+  input = straight_road(profile_of("<PVI>1005 10</PVI><PVI>1105 10</PVI>"))
+  expected = [(1005, 200, "BEGIN"), (1105, 300, "END")].flat_map(((station, east, label)) => {
+    offsets.map(offset => {
+      "{station}.0000,{offset}.0000,{500 - offset}.0000,{east}.0000,90.000000,10.0000,{label}"
+    })
+  })
+
+  options = offsets.map(offset => "-o {offset}").join(" ")
+  with_tool(() => {
+    expect run_command("- -s 500 {options}", input: input).stdout.lines()[1..].join("\n")
+      == expected.join("\n")
+  })
+}
+
+test "the table is of the profile that the user chose" with scenarios {
+  other = "<ProfAlign name='Flat'><PVI>1000 7</PVI><PVI>1210 7</PVI></ProfAlign></Profile>"
+  input = mill_road.replace("</Profile>", other)
+  with_tool(() => {
+    expect run_command("-", input: input).exit_code == 2
+    expect run_command("- --profile Flat", input: input).stdout.ends_with(",7.0000,END\n")
+    expect run_command("- --profile 'Finished grade'", input: input) == run_command("road.xml")
+  })
+}
+
 test "the user's tolerances decide whether a joint is rejected" with scenarios {
   second = "<Line><Start>500.03 300.04</Start><End>600.03 400.04</End></Line>"
   input = straight_road().replace("</CoordGeom>", "{second}</CoordGeom>")

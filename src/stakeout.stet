@@ -20,6 +20,9 @@ pub fn print_table(road: Road, spacing: Spacing, offsets: [Offset]) {
     identical(given_road, road) and given_offsets == offsets
   }
 
+  // There's one header, which comes first, and nothing else but the stations' rows.
+  claim print_header.calls.size == 1
+  claim before print_station(_, _, _, _) { print_header returned _ }
   claim never uses Stdout except [print_header, print_station]
 
   labels = road.labels()
@@ -55,6 +58,8 @@ fn print_station(road: Road, station: Station, offsets: [Offset], label: Str) {
 }
 
 fn print_header(road: Road) {
+  claim Console.print.calls.size == 1
+
   unit = road.alignment.unit.column_suffix
   position = "station{unit},offset{unit},northing{unit},easting{unit}"
   Console.print("{position},azimuth_deg,centerline_elevation{unit},point")
