@@ -63,6 +63,12 @@ test "a joint's station is on the piece that starts there, even once it's rounde
   expect centerline.pose_at(150).point.north.is_near(149.99996, 1e-9)
 }
 
+test "a station in a tolerated jump gets the end of the piece before it" {
+  centerline = two_lines(pose(100.0, 0.0, 0.0), 100.004)
+  expect problems(centerline) == []
+  expect centerline.pose_at(100.003).point == Point { north: 100.0, east: 0.0 }
+}
+
 test "a smooth chain is accepted, and each joint is named" {
   centerline = chain([
     :line,

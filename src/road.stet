@@ -29,9 +29,18 @@ pub fn Road.new(alignment: Alignment, tolerances: Tolerances) -> Road {
   Road { alignment, tolerances }
 }
 
-pub fn Road.start(self) -> Station { nearest_station(@alignment.centerline.start_station()) }
+pub fn Road.start(self) -> Station {
+  claim (F64(result) - @alignment.centerline.segments[0].start_station).abs() <= 0.000051
 
-pub fn Road.end(self) -> Station { nearest_station(@alignment.centerline.end_station()) }
+  nearest_station(@alignment.centerline.start_station())
+}
+
+pub fn Road.end(self) -> Station {
+  claim @alignment.centerline.segments.last() is some(last)
+    and (F64(result) - last.end_station).abs() <= 0.000051
+
+  nearest_station(@alignment.centerline.end_station())
+}
 
 // The azimuth and the elevation are the centerline's, at any offset.
 pub data Stake { point: Point, azimuth: F64, elevation: F64? }

@@ -13,6 +13,9 @@ pub type Spacing = Length where 0 < it <= 1_000_000_000, "has to be above 0, and
 pub type Measure = F64 where -1e9 <= it <= 1e9
 
 pub fn nearest_station(distance: Measure) -> Station {
+  // It's out by half of the last place, and by the floats' own error.
+  claim (F64(result) - distance).abs() <= 0.000051
+
   units = (distance * 1e4).round().to_int() else panic("a Measure is finite")
   Length.units(units)
 }
