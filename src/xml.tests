@@ -59,3 +59,71 @@ test "what's inside an unwanted element is dropped, but still has to be well for
     == "(a|(b|)(c|(d|)))"
   expect parse("<a><b><c></b></a>", unwanted: ["b"]) fails Error { .. }
 }
+
+// With few names, siblings and parents often share one.
+type Name = line | spiral | feature
+type Step = open(Name, Text) | empty(Name) | close | words(Text) | comment | cdata
+
+fn escape(text: Str) -> Text {
+  text
+    .replace("&", "&amp;")
+    .replace("<", "&lt;")
+    .replace(">", "&gt;")
+    .replace("\"", "&quot;")
+    .replace("'", "&apos;")
+}
+
+// Lists each element's start, and then its children, its text and its end.
+fn events(element: Element) -> List<Text> {
+  start: List<Text> = ["start {element.name} {element.attributes.get("a") else "-"}"]
+  start + element.children.flat_map(events) + ["end {element.text}"]
+}
+
+test "every element that's written is read, in its place and with its text" (steps: List<Step>) {
+  var document = "<root>", expected: List<Text> = ["start root -"]
+  var unclosed: List<(Text, Text)> = [("root", "")]
+  for step in steps.first_items(100) {
+    last = unclosed.size - 1
+    match step {
+      :open(name, value) => {
+        document.add("<{name.name} a='{escape(value)}'>")
+        expected.push("start {name.name} {value}")
+        unclosed.push((name.name, ""))
+      }
+      :empty(name) => {
+        document.add("<{name.name}/>")
+        expected.append(["start {name.name} -", "end "])
+      }
+      :close => if last > 0 {
+        (name, text) = unclosed.remove(last)
+        document.add("</{name}>")
+        expected.push("end {text}")
+      }
+      :words(text) => {
+        document.add(escape(text))
+        unclosed[last].1.add(text)
+      }
+      :comment => document.add("<!-- <line/> -->")
+      :cdata => {
+        document.add("<![CDATA[<line/>]]>")
+        unclosed[last].1.add("<line/>")
+      }
+    }
+  }
+
+  for (name, text) in unclosed.reversed() {
+    document.add("</{name}>")
+    expected.push("end {text}")
+  }
+
+  expect events(parse(document)) == expected
+}
+
+test "each of XML's own entities is read" {
+  expect parse("<a>&lt;&gt;&amp;&quot;&apos;</a>").text == `<>&"'`
+}
+
+test "elements can nest 200 deep, and no deeper" {
+  expect parse("<a>".repeat(200) + "</a>".repeat(200)) succeeds
+  expect read("<a>".repeat(201) + "</a>".repeat(201)) == "1: elements nest too deeply"
+}
