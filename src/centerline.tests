@@ -41,7 +41,8 @@ fn problems(centerline: Centerline) -> List<(Kind, F64, F64)> {
 test "a mismatch has its kind, station and size" {
   expect problems(two_lines(pose(100.03, 0.04, 0.0))) == [(:gap, 100.0, 0.05)]
   expect problems(two_lines(pose(100.0, 0.0, each(0.5, -0.5, 359.5)))) == [(:kink, 100.0, 0.5)]
-  expect problems(two_lines(pose(100.0, 0.0, 0.0), 98.0)) == [(:station_jump, 100.0, 2.0)]
+  expect problems(two_lines(pose(100.0, 0.0, 0.0), each(98.0, 102.0)))
+    == [(:station_jump, 100.0, 2.0)]
   expect problems(two_lines(pose(99.0, 0.0, 180.0))) == [(:gap, 100.0, 1.0), (:kink, 100.0, 180.0)]
 }
 

@@ -50,6 +50,21 @@ test "each offset has a row, and a warning stays out of the table" with scenario
   })
 }
 
+test "points that share a station share its last column" with scenarios {
+  points = "<PVI>0 1</PVI><ParaCurve length='200'>1005 1</ParaCurve><PVI>2000 1</PVI>"
+  input =
+    straight_road(profile_of(points)).replace("Metric", "Imperial").replace("meter", "USSurveyFoot")
+  table_text = """
+    station_usft,offset_usft,northing_usft,easting_usft,azimuth_deg,centerline_elevation_usft,point
+    1005.0000,0.0000,500.0000,200.0000,90.000000,1.0000,BEGIN
+    1105.0000,0.0000,500.0000,300.0000,90.000000,1.0000,END PVT
+    """
+
+  with_tool(() => {
+    expect run_command("- -s 500", input: input) == CommandResult { stdout: table_text + "\n" }
+  })
+}
+
 test "every warning is told, and the table is still printed" with scenarios {
   input = straight_road("<CrossSects/><Cant/><Superelevation/>").replace("Units", "Other")
   table_text = """

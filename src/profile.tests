@@ -51,6 +51,7 @@ test "an unsymmetric curve is two symmetric ones, with vertices halfway along it
 
 test "a change of grade needs a curve on both sides of its vertex" {
   expect problems(crest(0.0, each(0.0, 50.0))) == [(:grade_break, 200.0, 5.0)]
+  expect problems(crest(50.0, 0.0)) == [(:grade_break, 200.0, 5.0)]
   expect crest(100.0, 100.0).mismatches(Tolerances { ..tolerances, grade: 0.0 }) == []
   expect crest(0.0, 0.0).mismatches(Tolerances { ..tolerances, grade: 5.01 }) == []
   expect problems(Profile { vertices: [corner(0.0, 1.0), corner(50.0, 2.0), corner(150.0, 4.0)] })
@@ -74,4 +75,10 @@ test "the landmarks are the ends of curves, and bare vertices" {
   expect crest(40.0, 120.0).landmarks()
     == [Landmark { station: 160, label: "PVC" }, Landmark { station: 320, label: "PVT" }]
   expect crest(0.0, 0.0).landmarks() == [Landmark { station: 200, label: "PVI" }]
+}
+
+test "every vertex of a long profile has its landmark" {
+  vertices = List.filled_by(50, i => corner(F64(10 * i), 0.0))
+  expect Profile { vertices }.landmarks().map(landmark => F64(landmark.station))
+    == List.filled_by(48, i => F64(10 * i + 10))
 }

@@ -124,3 +124,30 @@ test "a point can refer to a CgPoint" {
   expect refusal("<Line><Start pntRef='a'/><End pntRef='{name}'/></Line>")
     == "<End> refers to \"{name}\", which has to name exactly one <CgPoint>"
 }
+
+test "a spiral is refused from a turn of 180 degrees on" {
+  // It turns by 50 over its last radius, in radians.
+  expect refusal(spiral.replace("500", "15.916")) == "accepted"
+  expect refusal(spiral.replace("500", "15.915"))
+    == "<Spiral> turns by 180 degrees or more, which isn't supported"
+}
+
+test "an arc's or a spiral's direction is never guessed" {
+  expect refusal(curve.replace("50 100", "0 100").replace("rot", "radius='50' rot"))
+    == "<Curve> has no direction, since its Center is at its Start"
+  expect refusal(spiral.replace("66.701", "0"))
+    == "<Spiral> has no direction, since its PI is at its Start"
+}
+
+test "two pieces can't start at the same station" {
+  expect refusal(line + curve.replace("rot", "staStart='1000' rot"))
+    == "<Curve> has a staStart that isn't after the previous piece's"
+}
+
+test "a point with a second pair of coordinates is refused" {
+  expect refusal(line.replace("7.5", "0 200")) == "<End> needs a northing and an easting"
+}
+
+test "spaces around an attribute's value are ignored" {
+  expect read(curve.replace(`"ccw"`, `" ccw " staStart=" 1000 "`)) == read(curve)
+}

@@ -35,12 +35,16 @@ test "geometry inside a vertex is refused" {
 
 test "a profile that's incomplete or out of order is refused" {
   expect refusal("<PVI>0 10</PVI>") == "<ProfAlign> needs at least two points"
+  expect refusal(between_ends("<PVI>100 13 200 14</PVI>"))
+    == "<PVI> needs a station and an elevation"
   expect refusal(between_ends("<PVI>100</PVI>")) == "<PVI> needs a station and an elevation"
   expect refusal(between_ends("<PVI>{each(-5, 0, 500, 600)} 1</PVI>"))
     == "<PVI> needs a station that's after the previous one"
   expect refusal(between_ends("<ParaCurve>100 13</ParaCurve>")) == "<ParaCurve> has no length"
   expect refusal(between_ends("<ParaCurve length='-2'>100 13</ParaCurve>"))
     == "<ParaCurve> has a negative length"
+  expect refusal("<ParaCurve length='2'>0 10</ParaCurve><PVI>100 13</PVI>")
+    == "<ProfAlign> can't begin or end with a curve, which needs a slope on each side"
   expect refusal("<PVI>0 10</PVI><ParaCurve length='2'>100 13</ParaCurve>")
     == "<ProfAlign> can't begin or end with a curve, which needs a slope on each side"
 }
