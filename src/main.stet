@@ -48,6 +48,7 @@ fn main() -> u8 {
   }
 
   claim run.calls.size <= 1
+  claim cli.read failed _ or run returned result
   claim never uses Stdout except [run, cli.read, cli.report]
 
   options = cli.read<Options>("stakeout") catch e { return cli.report(e) }
@@ -69,7 +70,8 @@ fn run(options: Options) -> u8 {
       and if options.offsets.is_empty() { offsets == [0] } else { offsets == options.offsets }
   }
 
-  // A road that's read, and that fits the user's tolerances, isn't rejected.
+  // A file that can be read, and whose road fits the user's tolerances, isn't rejected.
+  claim io.reader_or_stdin failed _ or io.Reader.read_all failed _ or landxml.read called
   claim every landxml.read(_, _) returned alignment {
     (result == 0) == alignment.fits(options.tolerances())
   }
@@ -128,7 +130,11 @@ fn tell_warnings(road: Road) {
   for warning in road.warnings() { tell("warning: {warning}") }
 }
 
-fn tell(message: Str) { Log.line("stakeout: {system.unquoted_line(message)}") }
+fn tell(message: Str) {
+  claim Log.line called
+
+  Log.line("stakeout: {system.unquoted_line(message)}")
+}
 
 fn stop(exit_code: u8, message: Str) -> u8 {
   tell(message)

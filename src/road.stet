@@ -115,6 +115,7 @@ pub fn Road.warnings(self) -> List<Text> {
     }
   }
 
+  // It's enough to look at the ends, since a profile that covers both covers all that's between.
   prove every station: Station {
     if @start() <= station <= @end() { F64(@start()) <= F64(station) <= F64(@end()) }
   } by {
