@@ -49,24 +49,51 @@ at every offset:** no cross slope is applied. These points are staked at any spa
 - **Not applied, with a warning:** `Superelevation`, `Cant` and `CrossSects`.
 - **Ignored:** `Feature`, ground profiles (`ProfSurf`), the elevations of plan points, and what
   only repeats the geometry: `AlignPIs`, the alignment's own `Start`, a curve's `PI`, and attributes
-  such as `dir`, `delta` and `chord`. So are other alignments, surfaces and the like.
+  such as `dir`, `delta` and `chord`. So are other alignments, surfaces and the like. What's inside
+  an element that's ignored or not applied only has to be well-formed XML.
 
 ## What's proved, and what's only tested
+The proofs start from the tree that the XML reader gives, and from the options as they were parsed.
+They're about runs that finish: they don't rule out a crash.
+
 Proved:
-- A table is printed only if each joint's gap, turn and jump in stations, and each grade break and
-  overlap of vertical curves, as measured to six places, is within your tolerances. The check
-  accepts every road for which that's so, if its stated start, length and End points also agree.
-- For a given road, the coordinates printed for a station and offset don't depend on the spacing.
-- The table has both ends of the road and every multiple of the spacing between them, once each and
-  in order, with a row for each offset, and no station off the road.
-- If the chosen `CoordGeom` and `ProfAlign` are accepted, each element in them, apart from a
-  `Feature`, is of a supported kind, and there are as many pieces as such elements.
-- A rejected file prints no part of a table.
+- **It's your road.** The table is of the file that you named, the alignment and profile that you
+  chose, and your spacing and offsets.
+- **It fits.** A table is printed only if each joint's gap, turn and jump in stations, each piece's
+  miss of its own End, and each grade break and overlap of vertical curves, as measured, is within
+  your tolerances. So is the alignment's stated start, and its stated length is within the gap
+  tolerance for each piece. Every road that's read, and fits like that, gets a table. Sizes are
+  judged to six places, which only matters within a millionth of a tolerance.
+- **A rejected file prints no part of a table.** A road that doesn't fit gets a message for each
+  mismatch of its pieces and its profile, made from that one's station and measured size.
+- **No geometry is skipped.** An accepted alignment has one `CoordGeom`. Each element in it is one
+  that's listed above as read, not applied or ignored, and stands where that kind belongs. The proof
+  doesn't look inside what's ignored or not applied, or a profile that you didn't choose. Each
+  `Line`, `Curve` and `Spiral` becomes one piece, in order, with its own kind, Start, End, stated
+  station and stated length. Each point of the chosen profile becomes one vertex, in order, with its
+  own station and elevation.
+- **The spacing moves no stake.** The coordinates printed for a station and offset don't depend on
+  it.
+- **No station is missed.** After one header, the table has both ends of the road and every multiple
+  of the spacing between them, once each and in order, with a row for each offset, and no station
+  off the road. The ends are the design's, to the last printed place.
+- **No elevation is guessed.** A stake has one wherever the profile covers it, and none beyond the
+  gap tolerance, plus 0.00005, from the profile's ends.
+- **You're warned,** before the table, if a station on the road has no elevation, and of each of
+  `Superelevation`, `Cant` and `CrossSects` that the alignment has.
 
 Only tested:
-- The geometry itself: coordinates, directions, elevations, the measuring of a mismatch, and the
-  station and size in its message. On 200 random roads, these match an independent model to the
-  last printed place or two. Clothoids, which are integrated by Gauss-Legendre quadrature, also
-  match the published Fresnel integrals.
-- Reading the XML and its numbers, the other refusals, the warnings, and the named points.
+- The geometry itself: coordinates, the side of an offset, directions, elevations, and the
+  measuring of a mismatch. On 200 random roads, these match an independent model to the last
+  printed place or two. Clothoids, which are integrated by Gauss-Legendre quadrature, also match the
+  published Fresnel integrals.
+- Reading the XML, which is also tried on generated documents, and reading its numbers and points.
+  That includes a piece's direction, radius and side, and the length of a vertical curve.
+- That a valid file is read and not refused, and the refusals that go by an attribute or a number,
+  such as that of another kind of spiral.
+- The text of a row, the header and each message, the order of the messages, the message for a wrong
+  stated start or length, the warning for missing units, and the named points.
 - No file from a CAD program was at hand, so all of the test files were written for this project.
+
+Checked at run time: an index or a sum that's out of range stops the program with exit code 101,
+even partway through a table. Tests with extreme numbers and damaged files have found no such input.
