@@ -120,8 +120,8 @@ pub fn Road.warnings(self) -> List<Text> {
     if @start() <= station <= @end() { F64(@start()) <= F64(station) <= F64(@end()) }
   } by {
     if @start() <= station <= @end() {
-      stations.floats_keep_order(@start(), station)
-      stations.floats_keep_order(station, @end())
+      stations.floats_keep_order(@start(), station)  // The profile's start is before it,
+      stations.floats_keep_order(station, @end())    // and its end is after it.
     }
   }
 
