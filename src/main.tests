@@ -293,3 +293,13 @@ test "extreme numbers and tolerances give a refusal, or a table of finite number
     for word in ["NaN", "Infinity"] { expect not (outcome.stdout + outcome.stderr).contains(word) }
   })
 }
+
+test "a comment that has lost its end can't swallow a vertical curve" with scenarios {
+  input = mill_road
+    .replace("<ParaCurve", "<!-- crest -><ParaCurve")
+    .replace("<PVI>1210", "<!-- end --><PVI>1210")
+  with_tool(() => {
+    expect run_command("-", input: input)
+      == rejection(["line 36: a closing --> is missing before the next <!--"])
+  })
+}
