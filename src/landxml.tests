@@ -156,3 +156,18 @@ test "the stated length may be out by the gap tolerance for each piece, and no m
   expect problems(road_in_pieces(count, 100.0 + side * too_much))
     == [(:wrong_length, 150.0, too_much)]
 }
+
+test "whichever character a file loses, it's refused or keeps every piece and vertex" {
+  note = each("<!-- note -->", "<?note here?>", "<Feature><![CDATA[note]]></Feature>")
+  lines = List.filled_by(3, i => "<Line><Start>{i} 0</Start><End>{i + 1} 0</End></Line>")
+  points = List.filled_by(4, i => "<PVI>{i} 7</PVI>")
+  profile = "<Profile><ProfAlign>{points.join(note)}</ProfAlign></Profile>"
+  pieces = "<CoordGeom>{lines.join(note)}</CoordGeom>"
+  whole = document("<Alignment staStart='0'>{pieces}{note}{profile}{note}</Alignment>")
+  expect refusal(whole) == "accepted"
+
+  for lost in 0..whole.size {
+    alignment = read(whole[..lost] + whole[lost + 1..], Choice {}) catch xml.Error(_) { continue }
+    expect (alignment.centerline.segments.size, alignment.profile?.vertices.size else 0) == (3, 4)
+  }
+}
