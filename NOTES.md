@@ -41,3 +41,5 @@
 - The `version` of LandXML isn't checked, since anything unknown in the alignment is refused.
 - A point that has both coordinates and a `pntRef` uses its coordinates.
 - XML that nests more than 200 deep is refused.
+- A comment, a processing instruction or a CDATA section is refused if it holds the start of another
+  of its kind, even where XML allows that, since it has probably lost its end.

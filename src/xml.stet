@@ -72,9 +72,21 @@ fn Reader.skip_outside_root(edit self) {
 }
 
 fn Reader.skip_comment_or_instruction(edit self) -> Bool {
-  end = if @input.eat("<!--") { "-->" } else if @input.eat("<?") { "?>" } else { return false }
-  _ = @read_through(end)
-  true
+  @read_section("<!--", "-->") is not none or @read_section("<?", "?>") is not none
+}
+
+// Returns the text between `start` and `end`, or none if `start` isn't next.
+fn Reader.read_section(edit self, start: Str, end: Str) -> Text? {
+  if not @input.eat(start) { return none }
+  line = @line()
+  text = @read_through(end)
+
+  // Otherwise one that had lost its end would swallow the elements up to the next one's end.
+  if text.contains(start) {
+    fail Error { line, message: "a closing {end} is missing before the next {start}" }
+  }
+
+  text
 }
 
 // Returns the text before `end`, and moves past them both.
@@ -108,8 +120,8 @@ fn Reader.read_element(edit self, is_wanted: Bool) -> Element {
     if @input.is_at_end() { fail element.error("is never closed") }
     if @input.eat("</") { break }
     if @skip_comment_or_instruction() { continue }
-    if @input.eat("<![CDATA[") {
-      element.text.add(@read_through("]]>"))
+    if @read_section("<![CDATA[", "]]>") is some(literal) {
+      element.text.add(literal)
     } else if @input.eat("<") {
       child = @read_element(is_wanted: keeps_children)
       if keeps_children { element.children.push(child) }

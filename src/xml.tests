@@ -127,3 +127,10 @@ test "elements can nest 200 deep, and no deeper" {
   expect parse("<a>".repeat(200) + "</a>".repeat(200)) succeeds
   expect read("<a>".repeat(201) + "</a>".repeat(201)) == "1: elements nest too deeply"
 }
+
+test "a section can hold dashes and markup, but not the start of another like it" {
+  expect read("<a><!-- ---- <?x?> <b/> --><?x <!-- ?><![CDATA[<!-- <?]]></a>") == "(a|<!-- <?)"
+  expect read("<a>\n<?x >\n<b/><?y ?></a>") == "2: a closing ?> is missing before the next <?"
+  expect read("<a><![CDATA[1]><b/><![CDATA[2]]></a>")
+    == "1: a closing ]]> is missing before the next <![CDATA["
+}
