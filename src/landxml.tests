@@ -171,3 +171,12 @@ test "whichever character a file loses, it's refused or keeps every piece and ve
     expect (alignment.centerline.segments.size, alignment.profile?.vertices.size else 0) == (3, 4)
   }
 }
+
+test "geometry isn't skipped for being inside a Feature, or for having lost its <" {
+  crest = "<Feature><ParaCurve length='20'>100 9</ParaCurve></Feature>"
+  profile = level("A", 1).replace("<PVI>150", "{crest}<PVI>150")
+  expect refusal(document(road("A", "<Profile>{profile}</Profile>")))
+    == "<ParaCurve> isn't supported, and the stakes could be wrong without it"
+  expect refusal(document(road("A", "StaEquation staInternal='100' staAhead='900'/>")))
+    == "<Alignment> holds stray text, which could be damaged geometry"
+}
