@@ -180,3 +180,35 @@ test "geometry isn't skipped for being inside a Feature, or for having lost its 
   expect refusal(document(road("A", "StaEquation staInternal='100' staAhead='900'/>")))
     == "<Alignment> holds stray text, which could be damaged geometry"
 }
+
+// It has each element that's read or only holds notes, and none is written in the short form.
+const annotated_road = """
+  <Alignment staStart='0'><Start>0 0</Start><CoordGeom>
+  <Line><Start>0 0<Feature></Feature></Start><End>0 100</End></Line>
+  <Curve rot='ccw'><Start>0 100</Start><Center>50 100</Center><End>50 150</End><PI>0 150</PI></Curve>
+  <Spiral spiType='clothoid' rot='cw' length='100' radiusStart='INF' radiusEnd='500'>
+  <Start>50 150</Start><PI>116.701 150</PI><End>149.900046 153.330953</End></Spiral>
+  <Feature><Property label='a' value='b'></Property><DocFileRef></DocFileRef><Feature></Feature></Feature>
+  </CoordGeom><Profile><ProfAlign><PVI>0 1</PVI><ParaCurve length='8'>50 2</ParaCurve>
+  <UnsymParaCurve lengthIn='2' lengthOut='6'>100 1</UnsymParaCurve><PVI>300 1</PVI>
+  </ProfAlign></Profile></Alignment>
+  """
+
+test "unsupported geometry is refused wherever it stands, and however deep in Features" {
+  expect refusal(document(annotated_road)) == "accepted"
+  name = each("Chain", "StaEquation", "CircCurve", "vendor:Arc")
+  depth = each(0..3)
+  stray = "{"<Feature>".repeat(depth)}<{name}/>{"</Feature>".repeat(depth)}"
+  for at in 1..annotated_road.size {
+    if annotated_road[at] != '<' { continue }
+    expect refusal(document(annotated_road[..at] + stray + annotated_road[at..]))
+      == "<{name}> isn't supported, and the stakes could be wrong without it"
+  }
+}
+
+test "geometry that has turned into text is refused wherever geometry can stand" {
+  parent = each("Alignment", "CoordGeom", "Line", "Curve", "Spiral", "Profile", "ProfAlign")
+  stray = each("Chain/>", "&lt;Chain/&gt;", "<![CDATA[<Chain/>]]>", "200 7")
+  expect refusal(document(annotated_road.replace("</{parent}>", "{stray}</{parent}>")))
+    == "<{parent}> holds stray text, which could be damaged geometry"
+}
