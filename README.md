@@ -45,12 +45,13 @@ at every offset:** no cross slope is applied. These points are staked at any spa
   `ParaCurve` and `UnsymParaCurve`; meters, feet and US survey feet; UTF-8, UTF-16 and Latin-1.
 - **Refused, with the line in the file:** `IrregularLine`, `Chain`, other kinds of spiral, a spiral
   that turns 180 degrees or more, a curve of type `chord`, a piece with no length, `CircCurve`,
-  `StaEquation`, any unknown element in the alignment, other units, and a `DOCTYPE`.
+  `StaEquation`, any unknown element or stray text in the alignment, a `Feature` that holds more
+  than notes, other units, and a `DOCTYPE`.
 - **Not applied, with a warning:** `Superelevation`, `Cant` and `CrossSects`.
 - **Ignored:** `Feature`, ground profiles (`ProfSurf`), the elevations of plan points, and what
   only repeats the geometry: `AlignPIs`, the alignment's own `Start`, a curve's `PI`, and attributes
-  such as `dir`, `delta` and `chord`. So are other alignments, surfaces and the like. What's inside
-  an element that's ignored or not applied only has to be well-formed XML.
+  such as `dir`, `delta` and `chord`. So are other alignments, surfaces and the like. Those, and what's
+  inside `AlignPIs`, `ProfSurf` and the parts that aren't applied, only have to be well-formed XML.
 
 ## What's proved, and what's only tested
 The proofs start from the tree that the XML reader gives, and from the options as they were parsed.
@@ -89,6 +90,7 @@ Only tested:
   published Fresnel integrals.
 - Reading the XML, which is also tried on generated documents, and reading its numbers and points.
   That includes a piece's direction, radius and side, and the length of a vertical curve.
+- That geometry is refused inside a `Feature`, a curve's `PI` or the alignment's `Start`, or as text.
 - That a valid file is read and not refused, and the refusals that go by an attribute or a number,
   such as that of another kind of spiral.
 - The text of a row, the header and each message, the order of the messages, the message for a wrong

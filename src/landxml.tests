@@ -212,3 +212,10 @@ test "geometry that has turned into text is refused wherever geometry can stand"
   expect refusal(document(annotated_road.replace("</{parent}>", "{stray}</{parent}>")))
     == "<{parent}> holds stray text, which could be damaged geometry"
 }
+
+test "a part that doesn't place the centerline can hold anything" {
+  inside = "words<Feature><Spiral>words</Spiral></Feature>"
+  name = each("AlignPIs", "Superelevation", "Cant", "CrossSects")
+  more = "<{name}>{inside}</{name}><Profile><ProfSurf>{inside}</ProfSurf></Profile>"
+  expect refusal(document(road("A", more))) == "accepted"
+}
