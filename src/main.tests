@@ -303,3 +303,17 @@ test "a comment that has lost its end can't swallow a vertical curve" with scena
       == rejection(["line 36: a closing --> is missing before the next <!--"])
   })
 }
+
+test "a stated length can't bridge a gap between one piece's End and the next Start"
+    with scenarios {
+  second = "<Line><Start>500 300.009</Start><End>500 400</End></Line>"
+  input = straight_road()
+    .replace("<Line>", "<Line length='100.0045'>")
+    .replace("</CoordGeom>", "{second}</CoordGeom>")
+  with_tool(() => {
+    expect run_command("-", input: input) == rejection([
+      "station 1105.0045: the pieces miss each other by 0.009 m (--gap-tolerance allows 0.005 m)",
+      "the alignment is rejected",
+    ])
+  })
+}
