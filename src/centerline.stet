@@ -39,6 +39,7 @@ spec fn reaches_its_end(segment: Segment, tolerances: Tolerances) -> Bool {
 spec fn joins(before: Segment, after: Segment, tolerances: Tolerances) -> Bool {
   end = before.piece.end()
   is_within(end.point.distance_to(after.piece.start.point), tolerances.gap)
+    and is_within(before.stated_end.distance_to(after.piece.start.point), tolerances.gap)
     and is_within(
       angle_between(end.azimuth, after.piece.start.azimuth).to_degrees(),
       tolerances.angle,
@@ -66,9 +67,12 @@ spec fn joint_is_listed(
 ) -> Bool {
   end = before.piece.end()
   gap = end.point.distance_to(after.piece.start.point)
+  stated_gap = before.stated_end.distance_to(after.piece.start.point)
   kink = angle_between(end.azimuth, after.piece.start.azimuth).to_degrees()
   jump = (after.start_station - before.end_station).abs()
   is_listed(found, :gap, before.end_station, gap, tolerances.gap)
+    and (not is_within(gap, tolerances.gap)
+      or is_listed(found, :gap, before.end_station, stated_gap, tolerances.gap))
     and is_listed(found, :kink, before.end_station, kink, tolerances.angle)
     and is_listed(found, :station_jump, before.end_station, jump, tolerances.gap)
 }
