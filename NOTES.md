@@ -24,6 +24,8 @@
   spiral's Start and PI. A file with coarsely rounded coordinates may need looser tolerances.
 - A stated `length` or `radius` is used in place of the one that the coordinates imply. The piece
   then has to reach its own End within the gap tolerance.
+- A joint's gap is measured to the next Start both from where the piece leads and from its stated
+  End. Each has to be within the tolerance, and the first that isn't is reported.
 - A piece's stated `staStart` is used, and has to be within the gap tolerance of the station where
   the previous piece ends. The first piece's is compared with the alignment's.
 - The alignment's stated `length` has to match its pieces, within the gap tolerance for each piece.

@@ -107,7 +107,14 @@ fn joint_mismatches(before: Segment, after: Segment, tolerances: Tolerances) -> 
   end = before.piece.end()
   start = after.piece.start
   station = before.end_station
-  check(:gap, station, end.point.distance_to(start.point), tolerances.gap)
+  var gap = check(:gap, station, end.point.distance_to(start.point), tolerances.gap)
+
+  // The piece's End can be a whole tolerance further from the next piece.
+  if gap.is_empty() {
+    gap = check(:gap, station, before.stated_end.distance_to(start.point), tolerances.gap)
+  }
+
+  gap
     + check(
       :kink,
       station,
