@@ -82,3 +82,10 @@ test "every vertex of a long profile has its landmark" {
   expect Profile { vertices }.landmarks().map(landmark => F64(landmark.station))
     == List.filled_by(48, i => F64(10 * i + 10))
 }
+
+test "a curve that's too short to show in a table doesn't hide a grade break" {
+  expect problems(crest(1e-12, each(1e-12, 50.0))) == [(:grade_break, 200.0, 5.0)]
+  expect problems(crest(50.0, 0.00009)) == [(:grade_break, 200.0, 5.0)]
+  expect crest(1e-12, 1e-12).landmarks() == [Landmark { station: 200, label: "PVI" }]
+  expect problems(crest(0.0001, 0.0001)) == []
+}
