@@ -70,8 +70,14 @@ pub spec fn Profile.is_smooth(self, tolerances: Tolerances) -> Bool {
 spec fn Profile.is_smooth_up_to(self, index: Int, tolerances: Tolerances) -> Bool {
   is_within(@vertices[index - 1].curve_end() - @vertices[index].curve_start(), tolerances.gap)
     and (index == @vertices.size - 1
-      or @vertices[index].has_curve()
+      or is_rounded(@vertices[index])
       or is_within(@grade_change(index).abs() * 100.0, tolerances.grade))
+}
+
+// Its curve reaches at least a table's last place to each side. This doesn't ask `has_curve`, so
+// that a slip there can't let a corner through.
+spec fn is_rounded(vertex: Vertex) -> Bool {
+  vertex.length_in >= 0.0001 and vertex.length_out >= 0.0001
 }
 
 pub spec fn Profile.is_listed_in(self, found: [Mismatch], tolerances: Tolerances) -> Bool {
@@ -88,7 +94,7 @@ spec fn Profile.vertex_is_listed(
   overlap = @vertices[index - 1].curve_end() - vertex.curve_start()
   is_listed(found, :overlap, vertex.curve_start(), overlap, tolerances.gap)
     and (index == @vertices.size - 1
-      or vertex.has_curve()
+      or is_rounded(vertex)
       or is_listed(
         found,
         :grade_break,
