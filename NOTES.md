@@ -30,6 +30,7 @@
   the previous piece ends. The first piece's is compared with the alignment's.
 - The alignment's stated `length` has to match its pieces, within the gap tolerance for each piece.
 - Vertical curves may overlap each other, or the profile's ends, by the gap tolerance at most.
+- A vertical curve that reaches less than 0.0001 to either side of its vertex counts as no curve.
 - A profile's first and last slopes are continued by the gap tolerance, plus 0.00005 for the
   rounding of a station, and no further.
 - All mismatches are listed, by station. Of other faults, only the first is reported.

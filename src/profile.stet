@@ -1,6 +1,6 @@
 // A road seen from the side: straight slopes between vertices, with parabolas at the corners.
 import ./mismatch { Mismatch, Tolerances, check, is_listed, is_within }
-import ./stations { Landmark, Measure, nearest_station }
+import ./stations { Landmark, Measure, min_length, nearest_station }
 
 // A point where two slopes meet. Its curve begins `length_in` before it and ends `length_out`
 // after it, measured in stations. Both are 0 if it has no curve.
@@ -11,7 +11,7 @@ pub data Vertex {
   length_out: F64 = 0.0,
 }
 
-pub fn Vertex.has_curve(self) -> Bool { @length_in > 0.0 and @length_out > 0.0 }
+pub fn Vertex.has_curve(self) -> Bool { @length_in >= min_length and @length_out >= min_length }
 
 fn Vertex.curve_start(self) -> F64 { @station - @length_in }
 

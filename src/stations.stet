@@ -12,6 +12,9 @@ pub type Spacing = Length where 0 < it <= 1_000_000_000, "has to be above 0, and
 // A station, a coordinate or a length as the design gives it, with no rounding.
 pub type Measure = F64 where -1e9 <= it <= 1e9
 
+// Anything shorter wouldn't show in a table, and has no direction that can be trusted.
+pub const min_length = 0.0001
+
 pub fn nearest_station(distance: Measure) -> Station {
   // It's out by half of the last place, and by the floats' own error.
   claim (F64(result) - distance).abs() <= 0.000051

@@ -5,10 +5,10 @@
 import math { pi, tau }
 import /src/centerline { Centerline, Segment }
 import /src/plan { Piece, Point, Pose }
-import /src/stations { Measure }
+import /src/stations { Measure, min_length }
 import /src/xml { Element }
 import ./points { NamedPoints }
-import ./values { allow_only, attribute, min_length, number, optional_number }
+import ./values { allow_only, attribute, number, optional_number }
 
 pub fn read_centerline(
   geometry: Element,

@@ -1,7 +1,8 @@
 // Reads a ProfAlign, which is the road as seen from the side.
 import /src/profile { Profile, Vertex }
+import /src/stations { min_length }
 import /src/xml { Element }
-import ./values { min_length }
+import ./values
 
 pub fn read_profile(design: Element) -> Profile {
   // Nothing is skipped: apart from Features, each child is understood, and becomes a vertex.

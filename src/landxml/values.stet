@@ -2,9 +2,6 @@
 import /src/stations { Measure }
 import /src/xml { Element }
 
-// Anything shorter wouldn't show in a table, and has no direction that can be trusted.
-pub const min_length = 0.0001
-
 // A Feature holds a vendor's notes. It can be anywhere, and one that holds geometry is refused.
 pub fn is_feature(element: Element) -> Bool { element.name == "Feature" }
 
