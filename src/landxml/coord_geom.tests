@@ -151,3 +151,10 @@ test "a point with a second pair of coordinates is refused" {
 test "spaces around an attribute's value are ignored" {
   expect read(curve.replace(`"ccw"`, `" ccw " staStart=" 1000 "`)) == read(curve)
 }
+
+test "an arc whose End was rounded to just behind its Start isn't taken for a circle" {
+  sliver = curve.replace("50 150", "0 99.999999")
+  expect refusal(line + sliver)
+    == "<Curve> needs a stated length, since it could be a whole circle or have no length"
+  expect fits(line + sliver.replace("rot", "length='314.1592644' rot"))
+}
