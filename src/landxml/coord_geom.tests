@@ -158,3 +158,18 @@ test "an arc whose End was rounded to just behind its Start isn't taken for a ci
     == "<Curve> needs a stated length, since it could be a whole circle or have no length"
   expect fits(line + sliver.replace("rot", "length='314.1592644' rot"))
 }
+
+test "a piece whose ends are a rounding error apart is refused, or is about that short" (
+  heading: u8,
+  radius: u16,
+  north_error: i8,
+  east_error: i8,
+) {
+  start = Pose { point: Point { north: 0.0, east: 0.0 }, azimuth: F64(heading) }
+  center = start.beside(F64(radius) + 1.0)
+  ends = "<Start>0 0</Start><End>{north_error}e-5 {east_error}e-5</End>"
+  arc = "{ends}<Center>{center.north} {center.east}</Center></Curve>"
+  piece = each("<Line>{ends}</Line>", "<Curve rot='cw'>{arc}", "<Curve rot='ccw'>{arc}")
+  centerline = read(piece) catch _ { return }
+  expect centerline.segments[0].piece.length <= 0.002
+}
