@@ -24,6 +24,7 @@
   spiral's Start and PI. A file with coarsely rounded coordinates may need looser tolerances.
 - A stated `length` or `radius` is used in place of the one that the coordinates imply. The piece
   then has to reach its own End within the gap tolerance.
+- An arc that turns by more than 359 degrees has to state its `length`.
 - A joint's gap is measured to the next Start both from where the piece leads and from its stated
   End. Each has to be within the tolerance, and the first that isn't is reported.
 - A piece's stated `staStart` is used, and has to be within the gap tolerance of the station where

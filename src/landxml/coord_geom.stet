@@ -135,6 +135,12 @@ fn read_arc(curve: Element, points: NamedPoints) -> Piece {
 
   outward = center.azimuth_to(start)
   sweep = (side * (center.azimuth_to(points.read(curve, "End")) - outward)).floor_mod(tau)
+
+  // Rounding can put the End of an arc of no length just behind its Start.
+  if sweep.to_degrees() > 359.0 and not curve.attributes.has("length") {
+    fail curve.error("needs a stated length, since it could be a whole circle or have no length")
+  }
+
   Piece {
     start: Pose { point: start, azimuth: outward + side * pi / 2.0 },
     length: checked_length(curve, optional_number(curve, "length") else radius * sweep),

@@ -157,6 +157,7 @@ test "an arc whose End was rounded to just behind its Start isn't taken for a ci
   expect refusal(line + sliver)
     == "<Curve> needs a stated length, since it could be a whole circle or have no length"
   expect fits(line + sliver.replace("rot", "length='314.1592644' rot"))
+  expect fits(line + curve.replace("50 150", "0.0304586 98.2550252"))  // It turns by 358 degrees.
 }
 
 test "a piece whose ends are a rounding error apart is refused, or is about that short" (
