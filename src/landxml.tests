@@ -219,3 +219,8 @@ test "a part that doesn't place the centerline can hold anything" {
   more = "<{name}>{inside}</{name}><Profile><ProfSurf>{inside}</ProfSurf></Profile>"
   expect refusal(document(road("A", more))) == "accepted"
 }
+
+test "a file that's said to be in both feet and meters is refused" {
+  expect refusal(document(road("A"), "<Imperial linearUnit='foot'/><Metric linearUnit='meter'/>"))
+    == "<Units> has both <Metric> and <Imperial>"
+}
