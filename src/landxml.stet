@@ -190,6 +190,17 @@ fn choose(candidates: [Element], wanted: Text?, kind: Str) -> Element? {
 fn name_of(element: Element) -> Str { element.attributes.get("name") else "" }
 
 fn read_unit(root: Element) -> Unit {
+  // Wherever the file states a unit of length, it's this one.
+  claim if succeeds {
+    every units in root.children {
+      if units.name == "Units" {
+        every system in units.children {
+          if system.name is "Metric" | "Imperial" { states_unit(system, result) }
+        }
+      }
+    }
+  }
+
   units = optional_child(root, "Units") else return :unstated
   system = optional_child(units, "Metric") else only_child(units, "Imperial")
   (unit, elevation_unit) = match values.attribute(system, "linearUnit") {
@@ -204,4 +215,13 @@ fn read_unit(root: Element) -> Unit {
   }
 
   unit
+}
+
+spec fn states_unit(system: Element, unit: Unit) -> Bool {
+  values.attribute(system, "linearUnit") returns name and match unit {
+    :meter => name == "meter"
+    :foot => name == "foot"
+    :survey_foot => name == "USSurveyFoot"
+    :unstated => false
+  }
 }
