@@ -41,7 +41,7 @@
 - Coordinates, stations and lengths have to be within a billion of 0, where a float still holds four
   places. A piece's length and radius, and the step between a profile's points, are at least 0.0001.
 - A file with no `Units` gets a warning, and no unit in its column names. One whose `elevationUnit`
-  differs from its unit of length is refused.
+  differs from its unit of length is refused, as is one that's both `Metric` and `Imperial`.
 - The `version` of LandXML isn't checked, since anything unknown in the alignment is refused.
 - A point that has both coordinates and a `pntRef` uses its coordinates.
 - XML that nests more than 200 deep is refused.

@@ -202,7 +202,12 @@ fn read_unit(root: Element) -> Unit {
   }
 
   units = optional_child(root, "Units") else return :unstated
-  system = optional_child(units, "Metric") else only_child(units, "Imperial")
+  metric = optional_child(units, "Metric")
+  if metric is not none and optional_child(units, "Imperial") is not none {
+    fail units.error("has both <Metric> and <Imperial>")
+  }
+
+  system = metric else only_child(units, "Imperial")
   (unit, elevation_unit) = match values.attribute(system, "linearUnit") {
     "meter" => (Unit.meter, "meter")
     "foot" => (Unit.foot, "feet")
