@@ -48,3 +48,9 @@ test "a profile that's incomplete or out of order is refused" {
   expect refusal("<PVI>0 10</PVI><ParaCurve length='2'>100 13</ParaCurve>")
     == "<ProfAlign> can't begin or end with a curve, which needs a slope on each side"
 }
+
+test "two points can be just 0.0001 apart, and no closer" {
+  expect refusal("<PVI>1000 10</PVI><PVI>1000.0001 10</PVI>") == "accepted"
+  expect refusal("<PVI>1000 10</PVI><PVI>1000.000099 10</PVI>")
+    == "<PVI> needs a station that's after the previous one"
+}
