@@ -1,4 +1,5 @@
 import ./mismatch { Kind, Tolerances }
+import ./stations
 
 const geometry = "<CoordGeom><Line><Start>0 0</Start><End>100 0</End></Line></CoordGeom>"
 
@@ -223,4 +224,19 @@ test "a part that doesn't place the centerline can hold anything" {
 test "a file that's said to be in both feet and meters is refused" {
   expect refusal(document(road("A"), "<Imperial linearUnit='foot'/><Metric linearUnit='meter'/>"))
     == "<Units> has both <Metric> and <Imperial>"
+}
+
+test "the least length, radius and step are accepted anywhere" (place: i32, fraction: u16) {
+  // These are exact decimals, so only the reader's floats can bring them closer.
+  here = stations.Length.units(Int(place) * 4000 + Int(fraction))
+  next = here + 0.0001
+  line = "<Line><Start>{here} 0</Start><End>{next} 0</End></Line>"
+  arc = "<Start>{here} 0</Start><Center>{next} 0</Center><End>{next + 0.0001} 0</End>"
+  profile = "<Profile><ProfAlign><PVI>{here} 1</PVI><PVI>{next} 1</PVI></ProfAlign></Profile>"
+  parts = each(
+    "<CoordGeom>{line}</CoordGeom>",
+    "<CoordGeom><Curve rot='cw'>{arc}</Curve></CoordGeom>",
+    "{geometry}{profile}",
+  )
+  expect refusal(document("<Alignment staStart='0'>{parts}</Alignment>")) == "accepted"
 }
