@@ -15,6 +15,9 @@ pub type Measure = F64 where -1e9 <= it <= 1e9
 // Anything shorter wouldn't show in a table, and has no direction that can be trusted.
 pub const min_length = 0.0001
 
+// A difference of two Measures has the floats' own error, so it's judged to six places.
+pub fn is_too_short(length: F64) -> Bool { length.round_to(6) < min_length }
+
 pub fn nearest_station(distance: Measure) -> Station {
   // It's out by half of the last place, and by the floats' own error.
   claim (F64(result) - distance).abs() <= 0.000051

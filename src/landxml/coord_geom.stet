@@ -5,7 +5,7 @@
 import math { pi, tau }
 import /src/centerline { Centerline, Segment }
 import /src/plan { Piece, Point, Pose }
-import /src/stations { Measure, min_length }
+import /src/stations { Measure, is_too_short, min_length }
 import /src/xml { Element }
 import ./points { NamedPoints }
 import ./values { allow_only, attribute, number, optional_number }
@@ -131,7 +131,7 @@ fn read_arc(curve: Element, points: NamedPoints) -> Piece {
   start = points.read(curve, "Start")
   center = read_point_apart(curve, "Center", start, points)
   radius = optional_number(curve, "radius") else center.distance_to(start)
-  if radius < min_length { fail curve.error("needs a radius of at least {min_length}") }
+  if is_too_short(radius) { fail curve.error("needs a radius of at least {min_length}") }
 
   outward = center.azimuth_to(start)
   sweep = (side * (center.azimuth_to(points.read(curve, "End")) - outward)).floor_mod(tau)
@@ -194,14 +194,14 @@ fn read_curvature(spiral: Element, name: Str) -> F64 {
 }
 
 fn checked_length(piece: Element, length: F64) -> F64 {
-  if length < min_length { fail piece.error("needs a length of at least {min_length}") }
+  if is_too_short(length) { fail piece.error("needs a length of at least {min_length}") }
   length
 }
 
 // Reads the point that gives a piece its direction.
 fn read_point_apart(piece: Element, name: Str, start: Point, points: NamedPoints) -> Point {
   point = points.read(piece, name)
-  if point.distance_to(start) < min_length {
+  if is_too_short(point.distance_to(start)) {
     fail piece.error("has no direction, since its {name} is at its Start")
   }
 

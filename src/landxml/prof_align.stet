@@ -1,6 +1,6 @@
 // Reads a ProfAlign, which is the road as seen from the side.
 import /src/profile { Profile, Vertex }
-import /src/stations { min_length }
+import /src/stations { is_too_short }
 import /src/xml { Element }
 import ./values
 
@@ -22,7 +22,7 @@ pub fn read_profile(design: Element) -> Profile {
 
     if values.is_feature(element) { continue }
     vertex = read_vertex(element)
-    if vertices.last() is some(previous) and vertex.station - previous.station < min_length {
+    if vertices.last() is some(previous) and is_too_short(vertex.station - previous.station) {
       fail element.error("needs a station that's after the previous one")
     }
 
