@@ -73,3 +73,8 @@ test "landmarks can share a station, and those off the road are left out" {
   expect read(straight_road(profile_of(points))).labels()
     == Map.of_pairs([(1005, ["BEGIN"]), (1105, ["END", "PVT"])])
 }
+
+test "both ends are named, even if they round to the same station" {
+  text = straight_road().replace("1005", "0.00005").replace("500 300", "500 200.0000996")
+  expect read(text).labels() == Map.of_pairs([(0.0001, ["BEGIN", "END"])])
+}
