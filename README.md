@@ -59,7 +59,7 @@ They're about runs that finish: they don't rule out a crash.
 
 Proved:
 - **It's your road.** The table is of the file that you named, the alignment and profile that you
-  chose, and your spacing and offsets.
+  chose, and your spacing and offsets. Its unit is the one that the file states, if it states one.
 - **It fits.** A table is printed only if each joint's gap, turn and jump in stations, each piece's
   miss of its own End, and each grade break and overlap of vertical curves, as measured, is within
   your tolerances. So is the alignment's stated start, and its stated length is within the gap

@@ -78,6 +78,9 @@ fn read_alignment(root: Element, element: Element, profile_name: Text?) -> Align
       and result.stated_length == values.optional_number(element, "length")
   }
 
+  // So is the unit.
+  claim if succeeds { result.unit == read_unit(root) }
+
   // A part that shapes the road, but isn't applied, is named for a warning.
   claim if succeeds {
     every part in element.children {
