@@ -7,6 +7,17 @@
   every row has the centerline's elevation, and the column's name says so.
 - **What if the profile is missing, or covers only part of the road?** The table is still printed,
   with a warning, and those elevations are left empty. They're never guessed.
+- **How closely must the alignment's stated length match its pieces?** It may be out by the gap
+  tolerance for each piece, since rounded lengths add up. On 1,000 pieces that's 5 m, so a missing
+  first piece of 4 m isn't noticed, and moves every stake unless the pieces state their stations.
+  One gap tolerance for the whole road would catch that, but reject more coarsely rounded files.
+- **Should what only repeats the geometry be checked against it?** `AlignPIs`, the alignment's own
+  `Start`, a curve's `PI` and attributes such as `delta` can contradict the pieces, with no warning.
+  They could be compared instead, but exporters differ in how they write them.
+- **Is there a shortest vertical curve?** One of 1 mm makes any change of grade pass. The spec gives
+  no least length or rate of change, which would have to be another option.
+- **Is a profile marked `existing` or `abandoned` a design?** No element's `state` is read, so if
+  it's the only `ProfAlign`, its elevations are staked. It could get a warning, or be passed over.
 
 ## Rules that must always hold
 1. I never get a table for a road whose pieces miss each other, or differ in direction, by more
@@ -29,7 +40,9 @@
   End. Each has to be within the tolerance, and the first that isn't is reported.
 - A piece's stated `staStart` is used, and has to be within the gap tolerance of the station where
   the previous piece ends. The first piece's is compared with the alignment's.
+- A station that falls in a tolerated jump is staked at the end of the piece before it.
 - The alignment's stated `length` has to match its pieces, within the gap tolerance for each piece.
+  Its message gives that total as what `--gap-tolerance` allows.
 - Vertical curves may overlap each other, or the profile's ends, by the gap tolerance at most.
 - A vertical curve that reaches less than 0.0001 to either side of its vertex counts as no curve.
 - A profile's first and last slopes are continued by the gap tolerance, plus 0.00005 for the
@@ -44,6 +57,8 @@
   differs from its unit of length is refused, as is one that's both `Metric` and `Imperial`.
 - The `version` of LandXML isn't checked, since anything unknown in the alignment is refused.
 - A point that has both coordinates and a `pntRef` uses its coordinates.
+- A file that isn't UTF-8 or UTF-16 is read as Latin-1, whatever it declares. A name with other
+  characters, such as Windows-1252's dash, can only be chosen once the file is saved as UTF-8.
 - XML that nests more than 200 deep is refused.
 - A comment, a processing instruction or a CDATA section is refused if it holds the start of another
   of its kind, even where XML allows that, since it has probably lost its end.

@@ -26,7 +26,8 @@ whose pieces don't join smoothly. Build it with `stet build`, which writes tmp/m
 | `--grade-tolerance` | 0.01 | How many percent the grade may change with no vertical curve. |
 
 Lengths are in the file's own unit, and `-` reads standard input. The exit code is 0 for a table,
-1 for a rejected file, and 2 for a wrong command line or a file that can't be opened.
+1 for a rejected file, and 2 for a wrong command line or a file that can't be opened. It's 101
+if the table can't be written, as on a full disk, and 141 if a pipe's reader has gone.
 
 ## The table
 The azimuth is in decimal degrees, clockwise from grid north. **The elevation is the centerline's
@@ -64,7 +65,9 @@ Proved:
   miss of its own End, and each grade break and overlap of vertical curves, as measured, is within
   your tolerances. So is the alignment's stated start, and its stated length is within the gap
   tolerance for each piece. Every road that's read, and fits like that, gets a table. Sizes are
-  judged to six places, which only matters within a millionth of a tolerance.
+  judged to six places, which only matters within a millionth of a tolerance. A gap is measured
+  from the piece's stated End as well, and a vertical curve only counts if it reaches 0.0001 to each
+  side.
 - **A rejected file prints no part of a table.** A road that doesn't fit gets a message for each
   mismatch of its pieces and its profile, made from that one's station and measured size.
 - **No geometry is skipped.** An accepted alignment has one `CoordGeom`. Each element in it is one
