@@ -51,8 +51,8 @@ at every offset:** no cross slope is applied. These points are staked at any spa
 - **Not applied, with a warning:** `Superelevation`, `Cant` and `CrossSects`.
 - **Ignored:** `Feature`, ground profiles (`ProfSurf`), the elevations of plan points, and what
   only repeats the geometry: `AlignPIs`, the alignment's own `Start`, a curve's `PI`, and attributes
-  such as `dir`, `delta` and `chord`. So are other alignments, surfaces and the like. Those, and what's
-  inside `AlignPIs`, `ProfSurf` and the parts that aren't applied, only have to be well-formed XML.
+  such as `dir`, `delta` and `chord`. So are other alignments, surfaces and the like. The rest of
+  the file, `AlignPIs`, `ProfSurf` and the parts that aren't applied only have to be well-formed XML.
 
 ## What's proved, and what's only tested
 The proofs start from the tree that the XML reader gives, and from the options as they were parsed.
@@ -93,7 +93,8 @@ Only tested:
   published Fresnel integrals.
 - Reading the XML, which is also tried on generated documents, and reading its numbers and points.
   That includes a piece's direction, radius and side, and the length of a vertical curve.
-- That geometry is refused inside a `Feature`, a curve's `PI` or the alignment's `Start`, or as text.
+- That geometry is refused inside a `Feature`, a curve's `PI` or the alignment's `Start`, and where
+  it has turned into text.
 - That a valid file is read and not refused, and the refusals that go by an attribute or a number,
   such as that of another kind of spiral.
 - The text of a row, the header and each message, the order of the messages, the message for a wrong
