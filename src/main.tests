@@ -1,6 +1,6 @@
 // These tests run the real main on a simulated machine.
 import server/scenarios { CommandResult, run_command, start_command }
-import ./samples { profile_of, straight_road }
+import ./samples { profile_of, road_of_lines, straight_road }
 
 const mill_road: Str = embed "../examples/mill-road.xml"
 
@@ -315,5 +315,50 @@ test "a stated length can't bridge a gap between one piece's End and the next St
       "station 1105.0045: the pieces miss each other by 0.009 m (--gap-tolerance allows 0.005 m)",
       "the alignment is rejected",
     ])
+  })
+}
+
+fn wrong_length(station: Str, size: Str, allowed: Str) -> CommandResult {
+  problem = "the pieces' total length differs from the alignment's by {size} m"
+  rejection([
+    "station {station}: {problem} (--gap-tolerance allows {allowed} m)",
+    "the alignment is rejected",
+  ])
+}
+
+test "a road that has lost its first piece is rejected, however many are left" with scenarios {
+  with_tool(() => {
+    expect run_command("-", input: road_of_lines(40, 400.19, first_north: 0.19))
+      == wrong_length("400.0000", "0.19", "0.05")
+    expect run_command("-", input: road_of_lines(1000, 10_004.0, first_north: 4.0))
+      == wrong_length("10000.0000", "4", "0.05")
+  })
+}
+
+test "a stated length may be out by a tolerance for each piece, up to ten" with scenarios {
+  rows = List.filled_by(13, i => {
+    label = if i == 0 { "BEGIN" } else if i == 12 { "END" } else { "POT" }
+    "{10 * i}.0000,0.0000,{10 * i}.0000,0.0000,0.000000,,{label}"
+  })
+
+  with_tool(() => {
+    accepted = run_command("- -s 100", input: road_of_lines(12, 120.05))
+    expect (accepted.exit_code, accepted.stdout.lines()[1..].join("\n")) == (0, rows.join("\n"))
+    expect run_command("-", input: road_of_lines(12, 119.9499))
+      == wrong_length("120.0000", "0.0501", "0.05")
+    expect run_command("-", input: road_of_lines(3, 30.02))
+      == wrong_length("30.0000", "0.02", "0.015")
+  })
+}
+
+test "small jumps in the stations can't make up for a missing length" with scenarios {
+  var input = road_of_lines(40, 400.19)
+  for i in 1..=38 {
+    start = "<Start>{10 * i} 0"
+    input = input.replace("<Line>{start}", "<Line staStart='{10.005 * F64(i)}'>{start}")
+  }
+
+  with_tool(() => {
+    expect run_command("-", input: input) == wrong_length("400.1900", "0.19", "0.05")
   })
 }
