@@ -12,6 +12,15 @@ pub data Rejected { mismatches: List<Mismatch> }
 
 pub type Road { pub readonly alignment: Alignment, pub readonly tolerances: Tolerances }
   claim @alignment.fits(@tolerances)
+  claim is_all_there(@alignment, @tolerances)
+
+// However many pieces there are, and whatever stations they state, they add up to the stated length
+// within ten gap tolerances. The 0.00001 is for rounding, even at a tolerance of a billion.
+spec fn is_all_there(alignment: Alignment, tolerances: Tolerances) -> Bool {
+  stated = alignment.stated_length else return true
+  total = alignment.centerline.segments.sum(segment => segment.piece.length)
+  (total - stated).abs() <= 10.0 * tolerances.gap + 0.00001
+}
 
 pub fn Road.new(alignment: Alignment, tolerances: Tolerances) -> Road {
   claim succeeds == alignment.fits(tolerances)
