@@ -7,10 +7,6 @@
   every row has the centerline's elevation, and the column's name says so.
 - **What if the profile is missing, or covers only part of the road?** The table is still printed,
   with a warning, and those elevations are left empty. They're never guessed.
-- **How closely must the alignment's stated length match its pieces?** It may be out by the gap
-  tolerance for each piece, since rounded lengths add up. On 1,000 pieces that's 5 m, so a missing
-  first piece of 4 m isn't noticed, and moves every stake unless the pieces state their stations.
-  One gap tolerance for the whole road would catch that, but reject more coarsely rounded files.
 - **Should what only repeats the geometry be checked against it?** `AlignPIs`, the alignment's own
   `Start`, a curve's `PI` and attributes such as `delta` can contradict the pieces, with no warning.
   They could be compared instead, but exporters differ in how they write them.
@@ -29,6 +25,8 @@
 5. The table has both ends of the road and every multiple of my spacing between them, once each
    and in order, and no station off the road.
 6. A rejected file prints no part of a table.
+7. I never get a table for a road whose pieces differ from its stated length by more than ten gap
+   tolerances.
 
 ## Other rules
 - Directions come from coordinates: a line's Start and End, an arc's Start and Center, and a
@@ -41,8 +39,11 @@
 - A piece's stated `staStart` is used, and has to be within the gap tolerance of the station where
   the previous piece ends. The first piece's is compared with the alignment's.
 - A station that falls in a tolerated jump is staked at the end of the piece before it.
-- The alignment's stated `length` has to match its pieces, within the gap tolerance for each piece.
-  Its message gives that total as what `--gap-tolerance` allows.
+- The alignment's stated `length` has to match the distance from its first station to its last,
+  within the gap tolerance for each piece, but ten gap tolerances at most. A difference equal to
+  that allowance passes. The message gives the allowance as what `--gap-tolerance` allows.
+- The pieces' own lengths, without any jumps in their stations, also have to add up to the stated
+  `length` within ten gap tolerances, however few they are. That's only reported if the stations pass.
 - Vertical curves may overlap each other, or the profile's ends, by the gap tolerance at most.
 - A vertical curve that reaches less than 0.0001 to either side of its vertex counts as no curve.
 - A profile's first and last slopes are continued by the gap tolerance, plus 0.00005 for the

@@ -63,11 +63,13 @@ Proved:
   chose, and your spacing and offsets. Its unit is the one that the file states, if it states one.
 - **It fits.** A table is printed only if each joint's gap, turn and jump in stations, each piece's
   miss of its own End, and each grade break and overlap of vertical curves, as measured, is within
-  your tolerances. So is the alignment's stated start, and its stated length is within the gap
-  tolerance for each piece. Every road that's read, and fits like that, gets a table. Sizes are
-  judged to six places, which only matters within a millionth of a tolerance. A gap is measured
-  from the piece's stated End as well, and a vertical curve only counts if it reaches 0.0001 to each
-  side.
+  your tolerances. So is the alignment's stated start. Its stated length matches the stations within
+  the gap tolerance for each piece, up to ten, and the pieces' own lengths within ten. Every road
+  that's read, and fits like that, gets a table. Sizes are judged to six places, which only matters
+  within a millionth of a tolerance. A gap is measured from the piece's stated End as well, and a
+  vertical curve only counts if it reaches 0.0001 to each side.
+- **The road is all there.** If the alignment states a length, you only get a table if its pieces
+  add up to that within ten gap tolerances, plus 0.00001 for rounding, however many there are.
 - **A rejected file prints no part of a table.** A road that doesn't fit gets a message for each
   mismatch of its pieces and its profile, made from that one's station and measured size.
 - **No geometry is skipped.** An accepted alignment has one `CoordGeom`. Each element in it is one

@@ -11,6 +11,9 @@ pub table Unit | name_in_text: Str | column_suffix: Str {
   unstated     | "units"           | ""
 }
 
+// The stated length is never allowed to be out by more than this many gap tolerances.
+const max_length_tolerances = 10
+
 pub data Alignment {
   unit: Unit,
   stated_start: Measure,
@@ -31,12 +34,15 @@ spec fn Alignment.has_stated_start(self, tolerances: Tolerances) -> Bool {
   is_within((@centerline.segments[0].start_station - @stated_start).abs(), tolerances.gap)
 }
 
-// The length may be out by the gap tolerance for each piece.
+// The stations may miss the length by the gap tolerance for each piece, up to ten. The pieces' own
+// lengths may miss it by ten.
 spec fn Alignment.has_stated_length(self, tolerances: Tolerances) -> Bool {
   stated = @stated_length else return true
   segments = @centerline.segments
   length = segments[segments.size - 1].end_station - segments[0].start_station
-  is_within((length - stated).abs(), (tolerances.gap * F64(segments.size)).round_to(6))
+  total = segments.sum(segment => segment.piece.length)
+  is_within((length - stated).abs(), (tolerances.gap * F64(min(segments.size, 10))).round_to(6))
+    and is_within((total - stated).abs(), (tolerances.gap * 10.0).round_to(6))
 }
 
 // `found` has each mismatch of the plan and the profile, with its station and size.
@@ -63,7 +69,17 @@ fn Alignment.extent_mismatches(self, tolerances: Tolerances) -> List<Mismatch> {
   at_start = check(:station_jump, @stated_start, (start - @stated_start).abs(), tolerances.gap)
   length = @stated_length else return at_start
 
-  // Each piece's length was rounded, and those errors add up.
-  allowed = (tolerances.gap * F64(@centerline.segments.size)).round_to(6)
-  at_start + check(:wrong_length, end, (end - start - length).abs(), allowed)
+  // Each piece's length was rounded. Those errors add up, but over many pieces they mostly cancel.
+  segments = @centerline.segments
+  allowed = (tolerances.gap * F64(min(segments.size, max_length_tolerances))).round_to(6)
+  var at_end = check(:wrong_length, end, (end - start - length).abs(), allowed)
+
+  // The stations include each tolerated jump, and those could make up for a missing length.
+  if at_end.is_empty() {
+    total = segments.sum(segment => segment.piece.length)
+    most_allowed = (tolerances.gap * F64(max_length_tolerances)).round_to(6)
+    at_end = check(:wrong_length, end, (total - length).abs(), most_allowed)
+  }
+
+  at_start + at_end
 }

@@ -150,12 +150,33 @@ fn road_in_pieces(count: Int, stated_length: F64) -> Text {
   document("<Alignment staStart='50' length='{stated_length}'>{pieces}</Alignment>")
 }
 
-test "the stated length may be out by the gap tolerance for each piece, and no more" {
-  (count, allowed, too_much) = each((1, 0.005, 0.0051), (2, 0.01, 0.0101), (20, 0.1, 0.1001))
+test "the stated length may be out by the gap tolerance for each piece, up to ten" {
+  (count, allowed, too_much) = each(
+    (1, 0.005, 0.0051),
+    (2, 0.01, 0.0101),
+    (10, 0.05, 0.0501),
+    (20, 0.05, 0.0501),
+    (100, 0.05, 0.0501),
+  )
   side = each(1.0, -1.0)
   expect problems(road_in_pieces(count, 100.0 + side * allowed)) == []
   expect problems(road_in_pieces(count, 100.0 + side * too_much))
     == [(:wrong_length, 150.0, too_much)]
+}
+
+test "with jumps in the stations, the pieces' own lengths may be out by ten tolerances" {
+  count = each(10, 20)
+  side = each(1.0, -1.0)
+  step = 100 / count
+  miss = each(0.05, 0.0501)
+
+  // The last piece's station jumps toward the stated length, so the stations alone would pass.
+  last = "<Start>{100 - step} 0"
+  jump = side * 0.005
+  text = road_in_pieces(count, 100.0 + side * miss)
+    .replace("<Line>{last}", "<Line staStart='{F64(150 - step) + jump}'>{last}")
+  expect problems(text).map(((kind, _, size)) => (kind, size))
+    == if miss == 0.05 { [] } else { [(:wrong_length, 0.0501)] }
 }
 
 test "whichever character a file loses, it's refused or keeps every piece and vertex" {

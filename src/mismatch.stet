@@ -30,6 +30,15 @@ pub proof fn rounding_is_harmless(size: F64, allowed: Tolerance) {
   claim if 0.0 <= size < allowed - 1e-6 { is_within(size, allowed) }
 }
 
+// An allowance of up to ten tolerances is rounded too, and its floats can be coarser.
+pub proof fn rounding_an_allowance_is_harmless(size: F64, allowed: F64) {
+  require 0.0 <= allowed <= 1e10
+
+  claim if is_within(size, allowed.round_to(6)) { size <= allowed + 0.00001 }
+
+  prove allowed.round_to(6) <= allowed + 0.000004
+}
+
 // The size is within what's allowed, or else `found` has it, with its kind and station.
 pub spec fn is_listed(
   found: [Mismatch],
