@@ -362,3 +362,59 @@ test "small jumps in the stations can't make up for a missing length" with scena
     expect run_command("-", input: input) == wrong_length("400.1900", "0.19", "0.05")
   })
 }
+
+const old_road =
+  "<ProfAlign name='OldRoad' state='existing'><PVI>0 49</PVI><PVI>100 50</PVI></ProfAlign>"
+
+const finished = "<ProfAlign name='Finished'><PVI>0 50</PVI><PVI>100 52</PVI></ProfAlign>"
+
+// A line from station 0 to 100, with these profiles.
+fn road_with(profiles: Str) -> Text {
+  road_of_lines(1, 100.0)
+    .replace("<End>10 0", "<End>100 0")
+    .replace("</CoordGeom>", "</CoordGeom>{profiles}")
+}
+
+// The table of such a road at a spacing of 50.
+fn table_with(elevations: [Str; 3]) -> Text {
+  """
+    station_m,offset_m,northing_m,easting_m,azimuth_deg,centerline_elevation_m,point
+    0.0000,0.0000,0.0000,0.0000,0.000000,{elevations[0]},BEGIN
+    50.0000,0.0000,50.0000,0.0000,0.000000,{elevations[1]},
+    100.0000,0.0000,100.0000,0.0000,0.000000,{elevations[2]},END
+
+    """
+}
+
+test "the old road's profile is only staked if it's named" with scenarios {
+  input = road_with("<Profile>{old_road}</Profile>")
+  with_tool(() => {
+    expect run_command("- -s 50", input: input).stdout == table_with(["", "", ""])
+    expect run_command("- -s 50 --profile OldRoad", input: input).stdout
+      == table_with(["49.0000", "49.5000", "50.0000"])
+  })
+}
+
+test "a profile that's passed over adds no points, and can't reject the road" with scenarios {
+  abandoned =
+    old_road.replace("existing", "abandoned").replace("<PVI>100", "<PVI>30 51</PVI><PVI>100")
+  input = road_with("<Profile>{abandoned}{finished}</Profile>")
+  with_tool(() => {
+    expect run_command("- -s 50", input: input).stdout
+      == table_with(["50.0000", "51.0000", "52.0000"])
+    expect run_command("- --profile OldRoad", input: input) == rejection([
+      "station 30.0000: the grade changes, with no vertical curve, by 8.095238% (--grade-tolerance allows 0.01%)",
+      "the alignment is rejected",
+    ])
+  })
+}
+
+test "a ProfAlign with no state of its own has its Profile's" with scenarios {
+  proposed = finished.replace("name=", "state='proposed' name=")
+  input =
+    road_with("<Profile state='existing'>{old_road.replace("existing", "")}{proposed}</Profile>")
+  with_tool(() => {
+    expect run_command("- -s 50", input: input).stdout
+      == table_with(["50.0000", "51.0000", "52.0000"])
+  })
+}
