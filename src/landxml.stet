@@ -72,6 +72,18 @@ fn read_alignment(root: Element, element: Element, profile_name: Text?) -> Align
     }
   }
 
+  // No elevation comes from a profile that isn't a design, unless the user named it.
+  claim if succeeds and result.profile is some(profile) {
+    any group in element.children {
+      group.name == "Profile" and any source in group.children {
+        source.name == "ProfAlign"
+          and prof_align.read_profile(source) returns read_profile
+          and identical(profile, read_profile)
+          and (is_design(source, group) or profile_name is some(name) and name_of(source) == name)
+      }
+    }
+  }
+
   // The start and the length that the pieces are checked against are the file's.
   claim if succeeds {
     result.stated_start == values.number(element, "staStart")
@@ -137,6 +149,16 @@ spec fn is_known_part(part: Element) -> Bool {
     "Profile" => every child in part.children { child.name is "ProfAlign" | "ProfSurf" | "Feature" }
     else => false
   }
+}
+
+// `group` is the Profile around the ProfAlign.
+spec fn is_design(profile: Element, group: Element) -> Bool {
+  has_state(profile, "proposed")
+    or (has_state(profile, "") and (has_state(group, "proposed") or has_state(group, "")))
+}
+
+spec fn has_state(element: Element, state: Str) -> Bool {
+  if element.attributes.get("state") is some(stated) { stated.trim() == state } else { state == "" }
 }
 
 spec fn is_chosen(element: Element, candidates: [Element], wanted: Text?) -> Bool {

@@ -66,6 +66,46 @@ test "one of several design profiles has to be chosen, and a ground profile isn'
     == `no profile is named "ground": the file has none`
 }
 
+table State | attribute: Str       | is_stated: Bool | is_design: Bool {
+  missing   | ""                   | false           | true
+  empty     | "state=''"           | false           | true
+  blank     | "state=' '"          | false           | true
+  proposed  | "state='proposed'"   | true            | true
+  padded    | "state=' proposed '" | true            | true
+  existing  | "state='existing'"   | true            | false
+  abandoned | "state='abandoned'"  | true            | false
+  unknown   | "state='Proposed'"   | true            | false
+}
+
+test "whatever the states, only a design or a named profile gives elevations" (
+  groups: List<(State, List<State>)>,
+) {
+  // Each profile is level, and is named for its elevation.
+  var profiles = "", count = 0, designs = List<Int>()
+  for (outer, members) in groups.first_items(3) {
+    profiles.add("<Profile {outer.attribute}>")
+    for own in members.first_items(3) {
+      profiles.add(level("{count}", count).replace("name=", "{own.attribute} name="))
+      if (if own.is_stated { own } else { outer }).is_design { designs.push(count) }
+      count += 1
+    }
+
+    profiles.add("</Profile>")
+  }
+
+  text = document(road("A", profiles))
+  if designs.size <= 1 {
+    expect read(text, Choice {}).profile?.elevation_at(70.0) == designs.first().map(at => F64(at))
+  } else {
+    names = designs.map(at => "\"{at}\"").join(", ")
+    expect refusal(text) == "choose the profile with --profile: the file has {names}"
+  }
+
+  for at in 0..count {
+    expect read(text, Choice { profile: "{at}" }).profile?.elevation_at(70.0) == F64(at)
+  }
+}
+
 test "a part of an alignment is either read, reported or refused" {
   expect read(
     document(road("A", "<Superelevation/><Feature/><Superelevation/>")),
