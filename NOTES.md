@@ -12,8 +12,6 @@
   They could be compared instead, but exporters differ in how they write them.
 - **Is there a shortest vertical curve?** One of 1 mm makes any change of grade pass. The spec gives
   no least length or rate of change, which would have to be another option.
-- **Is a profile marked `existing` or `abandoned` a design?** No element's `state` is read, so if
-  it's the only `ProfAlign`, its elevations are staked. It could get a warning, or be passed over.
 
 ## Rules that must always hold
 1. I never get a table for a road whose pieces miss each other, or differ in direction, by more
@@ -21,12 +19,14 @@
    them isn't rejected for its joints.
 2. A station and offset have the same coordinates, whatever spacing I choose.
 3. Geometry that the program doesn't understand stops it. It's never skipped.
-4. Each stake is where the design puts it, on the side that I asked for, at the design's elevation.
+4. Each stake is where the design puts it, on the side that I asked for, at the elevation of the
+   design or of the profile that I named.
 5. The table has both ends of the road and every multiple of my spacing between them, once each
    and in order, and no station off the road.
 6. A rejected file prints no part of a table.
 7. I never get a table for a road whose pieces differ from its stated length by more than ten gap
    tolerances.
+8. No elevation comes from a profile that isn't a design, unless I named that profile.
 
 ## Other rules
 - Directions come from coordinates: a line's Start and End, an arc's Start and Center, and a
@@ -44,6 +44,10 @@
   that allowance passes. The message gives the allowance as what `--gap-tolerance` allows.
 - The pieces' own lengths, without any jumps in their stations, also have to add up to the stated
   `length` within ten gap tolerances, however few they are. That's only reported if the stations pass.
+- Spaces around a `state` are dropped, so a blank one counts as none. Capitals matter: `Proposed`
+  isn't a design.
+- The `state` of an alignment or a piece isn't read, since a repaved road keeps its centerline.
+- `--profile` refuses a name that two profiles share, even if only one of them is a design.
 - Vertical curves may overlap each other, or the profile's ends, by the gap tolerance at most.
 - A vertical curve that reaches less than 0.0001 to either side of its vertex counts as no curve.
 - A profile's first and last slopes are continued by the gap tolerance, plus 0.00005 for the

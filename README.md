@@ -20,7 +20,8 @@ whose pieces don't join smoothly. Build it with `stet build`, which writes tmp/m
 |-|-|-|
 | `-s`, `--spacing` | 20 | Stake every station that's a multiple of this. |
 | `-o`, `--offset` | 0 | Stake this far right of the centerline, or left if negative. Repeat it for more, and include 0 to keep the centerline. |
-| `--alignment`, `--profile` | the only one | Which to use, by name, if there are several. |
+| `--alignment` | the only one | Which to use, by name, if there are several. |
+| `--profile` | the only design | Which to use, by name, whether or not it's a design. |
 | `--gap-tolerance` | 0.005 | How far pieces may miss each other. |
 | `--angle-tolerance` | 0.01 | How many degrees they may differ in direction. |
 | `--grade-tolerance` | 0.01 | How many percent the grade may change with no vertical curve. |
@@ -40,6 +41,14 @@ at every offset:** no cross slope is applied. These points are staked at any spa
 | TS, SC, CS, ST | Line to spiral, spiral to arc, arc to spiral, and spiral to line |
 | POT, SS, PCC, PRC | Two lines, two spirals, two arcs that turn the same way, and two that don't |
 | PVC, PVT, PVI | The start and end of a vertical curve, and a vertex with no curve |
+
+## Which profile is staked
+A `ProfAlign`'s state is its own `state`, or if that's missing or empty, that of the `Profile` around
+it. With no state, or `proposed`, it's a design. With any other, such as `existing`, it isn't.
+
+Without `--profile`, only designs are considered. If there are several, you're asked to choose, and
+if there's none, the elevations are left empty. A profile that's passed over adds no named points,
+and its grade breaks don't reject the road. One that you name is used and checked like any other.
 
 ## What's read, and what's left out
 - **Read:** `Line`, `Curve` and clothoid `Spiral`, with coordinates or a `pntRef`; `PVI`,
@@ -85,6 +94,8 @@ Proved:
   off the road. The ends are the design's, to the last printed place.
 - **No elevation is guessed.** A stake has one wherever the profile covers it, and none beyond the
   gap tolerance, plus 0.00005, from the profile's ends.
+- **An old profile isn't staked as the design.** No elevation comes from a profile that isn't a
+  design, unless you named it. A table only goes without a profile if the alignment has no design.
 - **You're warned,** before the table, if a station on the road has no elevation, and of each of
   `Superelevation`, `Cant` and `CrossSects` that the alignment has.
 

@@ -7,7 +7,8 @@ import ./landxml/prof_align
 import ./landxml/values { allow_only, only_child, optional_child }
 import ./xml { Element }
 
-// A name is only needed where the file has more than one to choose from.
+// A name is only needed where the file has more than one to choose from, or for a profile that
+// isn't a design.
 pub data Choice { alignment: Text? = none, profile: Text? = none }
 
 // The user's choice doesn't pick out exactly one of the file's alignments or profiles.
@@ -58,29 +59,27 @@ fn read_alignment(root: Element, element: Element, profile_name: Text?) -> Align
       }
   }
 
-  // The profile is read from the chosen ProfAlign, and is only missing if there isn't one.
+  // The profile is read from the chosen ProfAlign, and is only missing if there's no design.
   claim if succeeds {
-    designs = grandchildren(element, "Profile", "ProfAlign")
+    candidates = candidate_profiles(element, profile_name)
     if result.profile is some(profile) {
-      any design in designs {
-        is_chosen(design, designs, profile_name)
-          and prof_align.read_profile(design) returns read_profile
+      any source in candidates {
+        is_chosen(source, candidates, profile_name)
+          and prof_align.read_profile(source) returns read_profile
           and identical(profile, read_profile)
       }
     } else {
-      designs.is_empty() and profile_name is none
+      candidates.is_empty() and profile_name is none
     }
   }
 
   // No elevation comes from a profile that isn't a design, unless the user named it.
   claim if succeeds and result.profile is some(profile) {
-    any group in element.children {
-      group.name == "Profile" and any source in group.children {
-        source.name == "ProfAlign"
-          and prof_align.read_profile(source) returns read_profile
-          and identical(profile, read_profile)
-          and (is_design(source, group) or profile_name is some(name) and name_of(source) == name)
-      }
+    any source in candidate_profiles(element, profile_name) {
+      prof_align.read_profile(source) returns read_profile
+        and identical(profile, read_profile)
+        and (is_design_of(element, source)
+          or profile_name is some(name) and name_of(source) == name)
     }
   }
 
@@ -107,7 +106,7 @@ fn read_alignment(root: Element, element: Element, profile_name: Text?) -> Align
   }
 
   refuse_hidden_geometry(element)
-  design = choose(grandchildren(element, "Profile", "ProfAlign"), profile_name, "profile")
+  profile = choose(candidate_profiles(element, profile_name), profile_name, "profile")
   geometry = only_child(element, "CoordGeom")
   stated_start = values.number(element, "staStart")
   Alignment {
@@ -115,7 +114,7 @@ fn read_alignment(root: Element, element: Element, profile_name: Text?) -> Align
     stated_start,
     stated_length: values.optional_number(element, "length"),
     centerline: coord_geom.read_centerline(geometry, stated_start, NamedPoints(root)),
-    profile: if design is some(chosen) { prof_align.read_profile(chosen) } else { none },
+    profile: if profile is some(chosen) { prof_align.read_profile(chosen) } else { none },
     unapplied: beside_centerline
       .filter(name => element.children.any(child => child.name == name))
       .map(name => copy name),
@@ -148,6 +147,14 @@ spec fn is_known_part(part: Element) -> Bool {
     "Superelevation" | "Cant" | "CrossSects" => true
     "Profile" => every child in part.children { child.name is "ProfAlign" | "ProfSurf" | "Feature" }
     else => false
+  }
+}
+
+spec fn is_design_of(alignment: Element, profile: Element) -> Bool {
+  any group in alignment.children {
+    group.name == "Profile" and any child in group.children {
+      child.name == "ProfAlign" and identical(child, profile) and is_design(child, group)
+    }
   }
 }
 
@@ -184,6 +191,49 @@ fn grandchildren(parent: Element, group_name: Str, name: Str) -> List<Element> {
   }
 
   found
+}
+
+// A name can pick a ProfAlign of any state. Without one, only the designs are considered.
+fn candidate_profiles(alignment: Element, wanted: Text?) -> List<Element> {
+  claim identical(result, alignment.children.flat_map(group => if group.name == "Profile" {
+    group.children.filter(child => {
+      child.name == "ProfAlign" and (wanted is not none or is_design(child, group))
+    })
+  } else {
+    []
+  }))
+
+  claim if wanted is none {
+    every profile in result { is_design_of(alignment, profile) }
+  }
+
+  var found = List<Element>()
+  for group in alignment.children {
+    invariant if wanted is none {
+      every profile in found { is_design_of(alignment, profile) }
+    }
+
+    if group.name == "Profile" {
+      found.append(group.children.filter(child => {
+        child.name == "ProfAlign" and (wanted is not none or non_design_state(child, group) is none)
+      }))
+    }
+  }
+
+  found
+}
+
+// Returns a ProfAlign's state, which may be that of the Profile around it, or none for a design.
+fn non_design_state(profile: Element, group: Element) -> Text? {
+  claim (result is none) == is_design(profile, group)
+
+  state = try (state_of(profile) else state_of(group))
+  if state == "proposed" { none } else { state }
+}
+
+fn state_of(element: Element) -> Text? {
+  state = (try element.attributes.get("state")).trim()
+  if state.is_empty() { none } else { state }
 }
 
 // Returns none only if there's nothing to choose from, and no name was asked for.

@@ -106,6 +106,22 @@ test "whatever the states, only a design or a named profile gives elevations" (
   }
 }
 
+test "the state of an alignment or a piece isn't read" {
+  text = document(road("A", "<Profile>{level("design", 1)}</Profile>"))
+  tag = each("<Alignment name='A'", "<CoordGeom", "<Line")
+  marked = text.replace(tag, "{tag} state='existing'")
+  expect marked != text
+  expect read(marked, Choice {}) == read(text, Choice {})
+}
+
+test "a profile that's passed over isn't read, even if it has the design's name" {
+  old_road = "<ProfAlign name='A' state='existing'><CircCurve/></ProfAlign>"
+  text = document(road("A", "<Profile>{old_road}{level("A", 1)}</Profile>"))
+  expect read(text, Choice {}).profile?.elevation_at(70.0) == 1.0
+  expect refusal(text, Choice { profile: "A" })
+    == "<ProfAlign> has the same name as an earlier profile"
+}
+
 test "a part of an alignment is either read, reported or refused" {
   expect read(
     document(road("A", "<Superelevation/><Feature/><Superelevation/>")),

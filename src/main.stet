@@ -17,7 +17,7 @@ data Options {
   spacing: Spacing = 20,              // stake every multiple of this station
   offsets: List<Offset>,              // to the right, or left if negative; 0 by default
   alignment: Text?,                   // which alignment, if the file has several
-  profile: Text?,                     // which design profile, if the alignment has several
+  profile: Text?,                     // which profile, if it isn't the only design
   gap_tolerance: Tolerance = 0.005,   // how far pieces may miss each other
   angle_tolerance: Tolerance = 0.01,  // how much they may differ in direction
   grade_tolerance: Tolerance = 0.01,  // how much the grade may change with no vertical curve
