@@ -47,6 +47,7 @@
 - Spaces around a `state` are dropped, so a blank one counts as none. Capitals matter: `Proposed`
   isn't a design.
 - The `state` of an alignment or a piece isn't read, since a repaved road keeps its centerline.
+- With `--profile`, the profiles that weren't named get no warning, whatever their state.
 - `--profile` refuses a name that two profiles share, even if only one of them is a design.
 - Vertical curves may overlap each other, or the profile's ends, by the gap tolerance at most.
 - A vertical curve that reaches less than 0.0001 to either side of its vertex counts as no curve.

@@ -48,7 +48,8 @@ it. With no state, or `proposed`, it's a design. With any other, such as `existi
 
 Without `--profile`, only designs are considered. If there are several, you're asked to choose, and
 if there's none, the elevations are left empty. A profile that's passed over adds no named points,
-and its grade breaks don't reject the road. One that you name is used and checked like any other.
+and its grade breaks don't reject the road. Each gets a warning with its name and state. One that you
+name is used and checked like any other, with a warning that gives its state if it isn't a design.
 
 ## What's read, and what's left out
 - **Read:** `Line`, `Curve` and clothoid `Spiral`, with coordinates or a `pntRef`; `PVI`,
@@ -97,7 +98,8 @@ Proved:
 - **An old profile isn't staked as the design.** No elevation comes from a profile that isn't a
   design, unless you named it. A table only goes without a profile if the alignment has no design.
 - **You're warned,** before the table, if a station on the road has no elevation, and of each of
-  `Superelevation`, `Cant` and `CrossSects` that the alignment has.
+  `Superelevation`, `Cant` and `CrossSects` that the alignment has. So you are of each profile that's
+  passed over, and of one that you named if it isn't a design.
 
 Only tested:
 - The geometry itself: coordinates, the side of an offset, directions, elevations, and the
@@ -111,7 +113,8 @@ Only tested:
 - That a valid file is read and not refused, and the refusals that go by an attribute or a number,
   such as that of another kind of spiral.
 - The text of a row, the header and each message, the order of the messages, the message for a wrong
-  stated start or length, the warning for missing units, and the named points.
+  stated start or length, the warning for missing units, the state in a profile's warning, that a
+  design gets no such warning, and the named points.
 - No file from a CAD program was at hand, so all of the test files were written for this project.
 
 Checked at run time: an index or a sum that's out of range stops the program with exit code 101,

@@ -14,13 +14,26 @@ pub table Unit | name_in_text: Str | column_suffix: Str {
 // The stated length is never allowed to be out by more than this many gap tolerances.
 const max_length_tolerances = 10
 
+// A profile that isn't a design. It's used if the user named it, and was otherwise passed over.
+pub data NonDesign { name: Text, state: Text, is_used: Bool }
+
+pub fn NonDesign.warning(self) -> Text {
+  problem = "the profile \"{@name}\" has the state \"{@state}\", so it isn't a design"
+  if @is_used {
+    "{problem}, but it's staked as you asked"
+  } else {
+    "{problem} and is passed over (--profile can choose it)"
+  }
+}
+
 pub data Alignment {
   unit: Unit,
   stated_start: Measure,
   stated_length: Measure?,
   centerline: Centerline,
   profile: Profile?,
-  unapplied: List<Text>,  // The names of its parts that shape the road beside the centerline
+  non_designs: List<NonDesign>,  // If the user named a profile, no other is listed
+  unapplied: List<Text>,         // The names of its parts that shape the road beside the centerline
 }
 
 pub spec fn Alignment.fits(self, tolerances: Tolerances) -> Bool {

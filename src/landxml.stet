@@ -1,6 +1,6 @@
 // Finds one alignment in a LandXML document, and reads it. Other alignments, surfaces and the like
 // only have to be well-formed XML.
-import ./alignment { Alignment, Unit }
+import ./alignment { Alignment, NonDesign, Unit }
 import ./landxml/coord_geom
 import ./landxml/points { NamedPoints }
 import ./landxml/prof_align
@@ -83,6 +83,11 @@ fn read_alignment(root: Element, element: Element, profile_name: Text?) -> Align
     }
   }
 
+  // A profile that isn't a design is listed for a warning, unless the user named another.
+  claim if succeeds {
+    lists_non_designs(result.non_designs, element.children, profile_name)
+  }
+
   // The start and the length that the pieces are checked against are the file's.
   claim if succeeds {
     result.stated_start == values.number(element, "staStart")
@@ -115,6 +120,7 @@ fn read_alignment(root: Element, element: Element, profile_name: Text?) -> Align
     stated_length: values.optional_number(element, "length"),
     centerline: coord_geom.read_centerline(geometry, stated_start, NamedPoints(root)),
     profile: if profile is some(chosen) { prof_align.read_profile(chosen) } else { none },
+    non_designs: non_designs(element, profile_name),
     unapplied: beside_centerline
       .filter(name => element.children.any(child => child.name == name))
       .map(name => copy name),
@@ -162,6 +168,23 @@ spec fn is_design_of(alignment: Element, profile: Element) -> Bool {
 spec fn is_design(profile: Element, group: Element) -> Bool {
   has_state(profile, "proposed")
     or (has_state(profile, "") and (has_state(group, "proposed") or has_state(group, "")))
+}
+
+spec fn lists_non_designs(listed: [NonDesign], parts: [Element], wanted: Text?) -> Bool {
+  every group in parts {
+    if group.name == "Profile" {
+      every child in group.children { is_listed(listed, child, group, wanted) }
+    }
+  }
+}
+
+spec fn is_listed(listed: [NonDesign], child: Element, group: Element, wanted: Text?) -> Bool {
+  child.name != "ProfAlign"
+    or is_design(child, group)
+    or (wanted is some(name) and name != name_of(child))
+    or any entry in listed {
+      entry.name == name_of(child) and entry.is_used == (wanted is not none)
+    }
 }
 
 spec fn has_state(element: Element, state: Str) -> Bool {
@@ -217,6 +240,27 @@ fn candidate_profiles(alignment: Element, wanted: Text?) -> List<Element> {
       found.append(group.children.filter(child => {
         child.name == "ProfAlign" and (wanted is not none or non_design_state(child, group) is none)
       }))
+    }
+  }
+
+  found
+}
+
+fn non_designs(alignment: Element, wanted: Text?) -> List<NonDesign> {
+  claim lists_non_designs(result, alignment.children, wanted)
+
+  var found = List<NonDesign>()
+  for i, group in alignment.children {
+    invariant lists_non_designs(found, alignment.children[..i], wanted)
+
+    if group.name != "Profile" { continue }
+    for j, child in group.children {
+      invariant lists_non_designs(found, alignment.children[..i], wanted)
+      invariant every earlier in group.children[..j] { is_listed(found, earlier, group, wanted) }
+
+      if child.name != "ProfAlign" or (wanted is some(name) and name != name_of(child)) { continue }
+      state = non_design_state(child, group) else continue
+      found.push(NonDesign { name: name_of(child), state, is_used: wanted is not none })
     }
   }
 

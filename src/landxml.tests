@@ -95,14 +95,23 @@ test "whatever the states, only a design or a named profile gives elevations" (
 
   text = document(road("A", profiles))
   if designs.size <= 1 {
-    expect read(text, Choice {}).profile?.elevation_at(70.0) == designs.first().map(at => F64(at))
+    alignment = read(text, Choice {})
+    expect alignment.profile?.elevation_at(70.0) == designs.first().map(at => F64(at))
+    expect alignment.non_designs.map(other => (other.name, other.is_used))
+      == List
+        .filled_by(count, at => at)
+        .filter(at => not designs.has(at))
+        .map(at => ("{at}", false))
   } else {
     names = designs.map(at => "\"{at}\"").join(", ")
     expect refusal(text) == "choose the profile with --profile: the file has {names}"
   }
 
   for at in 0..count {
-    expect read(text, Choice { profile: "{at}" }).profile?.elevation_at(70.0) == F64(at)
+    alignment = read(text, Choice { profile: "{at}" })
+    expect alignment.profile?.elevation_at(70.0) == F64(at)
+    expect alignment.non_designs.map(other => (other.name, other.is_used))
+      == if designs.has(at) { [] } else { [("{at}", true)] }
   }
 }
 

@@ -386,12 +386,24 @@ fn table_with(elevations: [Str; 3]) -> Text {
     """
 }
 
+fn passed_over(name: Str, state: Str) -> Text {
+  problem = "the profile \"{name}\" has the state \"{state}\", so it isn't a design"
+  "stakeout: warning: {problem} and is passed over (--profile can choose it)\n"
+}
+
 test "the old road's profile is only staked if it's named" with scenarios {
   input = road_with("<Profile>{old_road}</Profile>")
   with_tool(() => {
-    expect run_command("- -s 50", input: input).stdout == table_with(["", "", ""])
-    expect run_command("- -s 50 --profile OldRoad", input: input).stdout
-      == table_with(["49.0000", "49.5000", "50.0000"])
+    expect run_command("- -s 50", input: input) == CommandResult {
+      stdout: table_with(["", "", ""]),
+      stderr: passed_over("OldRoad", "existing")
+        + "stakeout: warning: the alignment has no design profile, so the elevations are left empty\n",
+    }
+
+    expect run_command("- -s 50 --profile OldRoad", input: input) == CommandResult {
+      stdout: table_with(["49.0000", "49.5000", "50.0000"]),
+      stderr: "stakeout: warning: the profile \"OldRoad\" has the state \"existing\", so it isn't a design, but it's staked as you asked\n",
+    }
   })
 }
 
@@ -400,8 +412,11 @@ test "a profile that's passed over adds no points, and can't reject the road" wi
     old_road.replace("existing", "abandoned").replace("<PVI>100", "<PVI>30 51</PVI><PVI>100")
   input = road_with("<Profile>{abandoned}{finished}</Profile>")
   with_tool(() => {
-    expect run_command("- -s 50", input: input).stdout
-      == table_with(["50.0000", "51.0000", "52.0000"])
+    expect run_command("- -s 50", input: input) == CommandResult {
+      stdout: table_with(["50.0000", "51.0000", "52.0000"]),
+      stderr: passed_over("OldRoad", "abandoned"),
+    }
+
     expect run_command("- --profile OldRoad", input: input) == rejection([
       "station 30.0000: the grade changes, with no vertical curve, by 8.095238% (--grade-tolerance allows 0.01%)",
       "the alignment is rejected",
@@ -414,7 +429,24 @@ test "a ProfAlign with no state of its own has its Profile's" with scenarios {
   input =
     road_with("<Profile state='existing'>{old_road.replace("existing", "")}{proposed}</Profile>")
   with_tool(() => {
-    expect run_command("- -s 50", input: input).stdout
-      == table_with(["50.0000", "51.0000", "52.0000"])
+    expect run_command("- -s 50", input: input) == CommandResult {
+      stdout: table_with(["50.0000", "51.0000", "52.0000"]),
+      stderr: passed_over("OldRoad", "existing"),
+    }
+  })
+}
+
+test "each profile that's passed over has a warning, unless the user named one" with scenarios {
+  unnamed = old_road.replace("name='OldRoad' state='existing'", "")
+  others = "<Profile state='destroyed'><ProfSurf name='Ground'/>{old_road}{unnamed}</Profile>"
+  input = road_with("{others}<Profile>{finished}</Profile>")
+  with_tool(() => {
+    expect run_command("-", input: input).stderr
+      == passed_over("OldRoad", "existing") + passed_over("", "destroyed")
+    expect run_command("- --profile Finished", input: input).stderr == ""
+    expect run_command("- -s 50 --profile ''", input: input) == CommandResult {
+      stdout: table_with(["49.0000", "49.5000", "50.0000"]),
+      stderr: "stakeout: warning: the profile \"\" has the state \"destroyed\", so it isn't a design, but it's staked as you asked\n",
+    }
   })
 }

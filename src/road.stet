@@ -122,6 +122,8 @@ pub fn Road.warnings(self) -> List<Text> {
     result.has("<{name}> isn't applied, so every elevation is the centerline's")
   }
 
+  claim every profile in @alignment.non_designs { result.has(profile.warning()) }
+
   // If any station on the road has no elevation, the user is told.
   claim every station: Station {
     if @start() <= station <= @end() and @elevation_at(station) is none {
@@ -144,6 +146,7 @@ pub fn Road.warnings(self) -> List<Text> {
   })
 
   if @alignment.unit is :unstated { warnings.push("the file doesn't state its units") }
+  warnings.append(@alignment.non_designs.map(profile => profile.warning()))
   if @alignment.profile is some(profile) {
     if @elevation_at(@start()) is none or @elevation_at(@end()) is none {
       range =
