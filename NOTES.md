@@ -1,18 +1,5 @@
 # Notes
 
-## Open questions about the spec
-- **Is a change of grade with no parabola a mismatch?** The spec has slopes "joined by parabolas",
-  so it's taken to be one. Some designs allow small breaks, so it has its own tolerance.
-- **What is the elevation of a stake beside the centerline?** The spec gives no cross slope, so
-  every row has the centerline's elevation, and the column's name says so.
-- **What if the profile is missing, or covers only part of the road?** The table is still printed,
-  with a warning, and those elevations are left empty. They're never guessed.
-- **Should what only repeats the geometry be checked against it?** `AlignPIs`, the alignment's own
-  `Start`, a curve's `PI` and attributes such as `delta` can contradict the pieces, with no warning.
-  They could be compared instead, but exporters differ in how they write them.
-- **Is there a shortest vertical curve?** One of 1 mm makes any change of grade pass. The spec gives
-  no least length or rate of change, which would have to be another option.
-
 ## Rules that must always hold
 1. I never get a table for a road whose pieces miss each other, or differ in direction, by more
    than my tolerances. I'm told the station and size of each mismatch. A road that joins within
@@ -31,6 +18,8 @@
 ## Other rules
 - Directions come from coordinates: a line's Start and End, an arc's Start and Center, and a
   spiral's Start and PI. A file with coarsely rounded coordinates may need looser tolerances.
+- What only repeats the geometry, such as `AlignPIs` or `delta`, isn't compared with it, and can
+  contradict the pieces with no warning.
 - A stated `length` or `radius` is used in place of the one that the coordinates imply. The piece
   then has to reach its own End within the gap tolerance.
 - An arc that turns by more than 359 degrees has to state its `length`.
@@ -43,20 +32,26 @@
   within the gap tolerance for each piece, but ten gap tolerances at most. A difference equal to
   that allowance passes. The message gives the allowance as what `--gap-tolerance` allows.
 - The pieces' own lengths, without any jumps in their stations, also have to add up to the stated
-  `length` within ten gap tolerances, however few they are. That's only reported if the stations pass.
+  `length` within ten gap tolerances, however few they are. That's only reported if the stations
+  pass.
 - Spaces around a `state` are dropped, so a blank one counts as none. Capitals matter: `Proposed`
   isn't a design.
 - The `state` of an alignment or a piece isn't read, since a repaved road keeps its centerline.
 - With `--profile`, the profiles that weren't named get no warning, whatever their state.
 - `--profile` refuses a name that two profiles share, even if only one of them is a design.
+- A change of grade with no parabola is a mismatch, with its own tolerance.
 - Vertical curves may overlap each other, or the profile's ends, by the gap tolerance at most.
 - A vertical curve that reaches less than 0.0001 to either side of its vertex counts as no curve.
+  There's no other shortest curve.
+- If the profile is missing or covers only part of the road, the table is still printed, with a
+  warning, and the elevations that it doesn't cover are left empty.
 - A profile's first and last slopes are continued by the gap tolerance, plus 0.00005 for the
   rounding of a station, and no further.
 - All mismatches are listed, by station. Of other faults, only the first is reported.
 - Stations, spacings and offsets have four decimal places. A named point is staked at its station
   as rounded to those, and a joint's station belongs to the piece that starts there.
 - An offset is measured square to the centerline, even if it reaches past the center of a curve.
+  Its stake has the centerline's elevation.
 - Coordinates, stations and lengths have to be within a billion of 0, where a float still holds four
   places. A piece's length and radius, and the step between a profile's points, are at least 0.0001.
 - A file with no `Units` gets a warning, and no unit in its column names. One whose `elevationUnit`

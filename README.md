@@ -3,6 +3,9 @@
 Converts a LandXML 1.2 road alignment into a stakeout table for a paving crew, and rejects one
 whose pieces don't join smoothly. Build it with `stet build`, which writes tmp/main.
 
+It checks that pieces join, and not that a curve is long enough to drive. Even a vertical curve of
+a millimeter lets any change of grade pass.
+
     $ tmp/main examples/mill-road.xml --spacing 100 --offset -3.5 --offset 3.5 | head -n 5
     station_m,offset_m,northing_m,easting_m,azimuth_deg,centerline_elevation_m,point
     1000.0000,-3.5000,5003.0311,1998.2500,60.000000,50.0000,BEGIN
