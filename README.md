@@ -46,13 +46,14 @@ at every offset:** no cross slope is applied. These points are staked at any spa
 | PVC, PVT, PVI | The start and end of a vertical curve, and a vertex with no curve |
 
 ## Which profile is staked
-A `ProfAlign`'s state is its own `state`, or if that's missing or empty, that of the `Profile` around
-it. With no state, or `proposed`, it's a design. With any other, such as `existing`, it isn't.
+A `ProfAlign`'s state is its own `state`, or if that's missing or empty, that of the `Profile`
+around it. With no state, or `proposed`, it's a design. With any other, such as `existing`, it
+isn't.
 
 Without `--profile`, only designs are considered. If there are several, you're asked to choose, and
 if there's none, the elevations are left empty. A profile that's passed over adds no named points,
-and its grade breaks don't reject the road. Each gets a warning with its name and state. One that you
-name is used and checked like any other, with a warning that gives its state if it isn't a design.
+and its grade breaks don't reject the road. Each gets a warning with its name and state. One that
+you name is used and checked like any other, with a warning of its state if it isn't a design.
 
 ## What's read, and what's left out
 - **Read:** `Line`, `Curve` and clothoid `Spiral`, with coordinates or a `pntRef`; `PVI`,
@@ -81,7 +82,7 @@ Proved:
   that's read, and fits like that, gets a table. Sizes are judged to six places, which only matters
   within a millionth of a tolerance. A gap is measured from the piece's stated End as well, and a
   vertical curve only counts if it reaches 0.0001 to each side.
-- **The road is all there.** If the alignment states a length, you only get a table if its pieces
+- **The length adds up.** If the alignment states a length, you only get a table if its pieces
   add up to that within ten gap tolerances, plus 0.00001 for rounding, however many there are.
 - **A rejected file prints no part of a table.** A road that doesn't fit gets a message for each
   mismatch of its pieces and its profile, made from that one's station and measured size.
@@ -101,8 +102,8 @@ Proved:
 - **An old profile isn't staked as the design.** No elevation comes from a profile that isn't a
   design, unless you named it. A table only goes without a profile if the alignment has no design.
 - **You're warned,** before the table, if a station on the road has no elevation, and of each of
-  `Superelevation`, `Cant` and `CrossSects` that the alignment has. So you are of each profile that's
-  passed over, and of one that you named if it isn't a design.
+  `Superelevation`, `Cant` and `CrossSects` that the alignment has. You're also warned of each
+  profile that's passed over, and of one that you named if it isn't a design.
 
 Only tested:
 - The geometry itself: coordinates, the side of an offset, directions, elevations, and the

@@ -251,8 +251,6 @@ fn non_designs(alignment: Element, wanted: Text?) -> List<NonDesign> {
 
   var found = List<NonDesign>()
   for i, group in alignment.children {
-    invariant lists_non_designs(found, alignment.children[..i], wanted)
-
     if group.name != "Profile" { continue }
     for j, child in group.children {
       invariant lists_non_designs(found, alignment.children[..i], wanted)

@@ -35,6 +35,7 @@ pub fn Road.new(alignment: Alignment, tolerances: Tolerances) -> Road {
     fail Rejected { mismatches: mismatches.sorted_by(mismatch => mismatch.station) }
   }
 
+  // The check of the length rounds both sides, and `is_all_there` doesn't.
   if alignment.stated_length is some(stated) {
     spec total = alignment.centerline.segments.sum(segment => segment.piece.length)
     proof mismatch.rounding_an_allowance_is_harmless((total - stated).abs(), tolerances.gap * 10.0)
