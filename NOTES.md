@@ -14,6 +14,11 @@
 7. I never get a table for a road whose pieces differ from its stated length by more than ten gap
    tolerances.
 8. No elevation comes from a profile that isn't a design, unless I named that profile.
+9. `--crown` moves no stake and changes no centerline elevation, and a stake's pavement elevation is
+   the same whatever spacing and other offsets I choose.
+10. The outside of a banked curve is never lower than its inside at the same distance, and no slope
+    is steeper than the greater of the crown and that curve's rate.
+11. No `Superelevation` is silently skipped: each is applied, warned of or refused.
 
 ## Other rules
 - Directions come from coordinates: a line's Start and End, an arc's Start and Center, and a
@@ -51,7 +56,17 @@
 - Stations, spacings and offsets have four decimal places. A named point is staked at its station
   as rounded to those, and a joint's station belongs to the piece that starts there.
 - An offset is measured square to the centerline, even if it reaches past the center of a curve.
-  Its stake has the centerline's elevation.
+- The crown and a `Superelevation`'s rate aren't rounded, however many places they have.
+- With a crown of 0, each RC is at its LC. An RC is staked at its station as rounded, with that
+  station's slope, which can differ from the crown in the last places if the runoff is very short.
+- The station midway between the two FS isn't rounded. At a joint, it belongs to the piece that
+  starts there. A spiral whose radii are both `INF` counts as a line.
+- The overlap of two `Superelevation`s is the length that they share, on the road or off it. Every
+  pair that overlaps is listed.
+- In a tolerated overlap, the points of both are staked. If the later ends first, the earlier governs
+  again after it. If they begin together, the later in the file governs, with a warning.
+- A `Superelevation` with none of the seven values is still refused for an adverse `AdverseSE`, an
+  unknown element or stray text. An empty value isn't a number, and an empty `AdverseSE` is refused.
 - Coordinates, stations and lengths have to be within a billion of 0, where a float still holds four
   places. A piece's length and radius, and the step between a profile's points, are at least 0.0001.
 - A file with no `Units` gets a warning, and no unit in its column names. One whose `elevationUnit`
