@@ -1,6 +1,7 @@
 // One road as its file describes it, before anything has checked that its pieces fit.
 import ./centerline { Centerline }
 import ./mismatch { Mismatch, Tolerances, check, is_within }
+import ./pavement { Pavement }
 import ./profile { Profile }
 import ./stations { Measure }
 
@@ -32,6 +33,7 @@ pub data Alignment {
   stated_length: Measure?,
   centerline: Centerline,
   profile: Profile?,
+  pavement: Pavement?,           // Only if the user gave a crown
   non_designs: List<NonDesign>,  // If the user named a profile, no other is listed
   unapplied: List<Text>,         // The names of its parts that shape the road beside the centerline
 }

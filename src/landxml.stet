@@ -5,11 +5,12 @@ import ./landxml/coord_geom
 import ./landxml/points { NamedPoints }
 import ./landxml/prof_align
 import ./landxml/values { allow_only, only_child, optional_child }
+import ./pavement { Crown, Pavement }
 import ./xml { Element }
 
 // A name is only needed where the file has more than one to choose from, or for a profile that
-// isn't a design.
-pub data Choice { alignment: Text? = none, profile: Text? = none }
+// isn't a design. The pavement is only read if there's a crown.
+pub data Choice { alignment: Text? = none, profile: Text? = none, crown: Crown? = none }
 
 // The user's choice doesn't pick out exactly one of the file's alignments or profiles.
 pub data BadChoice { message: Text }
@@ -23,7 +24,7 @@ pub fn read(bytes: [u8], choice: Choice) -> Alignment {
     xml.parse(bytes, unwanted: ["Surfaces"]) returns root
       and any element in grandchildren(root, "Alignments", "Alignment") {
         is_chosen(element, grandchildren(root, "Alignments", "Alignment"), choice.alignment)
-          and read_alignment(root, element, choice.profile) returns alignment
+          and read_alignment(root, element, choice.profile, choice.crown) returns alignment
           and identical(result, alignment)
       }
   }
@@ -36,10 +37,15 @@ pub fn read(bytes: [u8], choice: Choice) -> Alignment {
 
   element = choose(grandchildren(root, "Alignments", "Alignment"), choice.alignment, "alignment")
     else fail root.error("has no <Alignment>")
-  read_alignment(root, element, choice.profile)
+  read_alignment(root, element, choice.profile, choice.crown)
 }
 
-fn read_alignment(root: Element, element: Element, profile_name: Text?) -> Alignment {
+fn read_alignment(
+  root: Element,
+  element: Element,
+  profile_name: Text?,
+  crown: Crown?,
+) -> Alignment {
   // No geometry stands where it wouldn't be read.
   claim if succeeds {
     every part in element.children { is_known_part(part) }
@@ -120,6 +126,7 @@ fn read_alignment(root: Element, element: Element, profile_name: Text?) -> Align
     stated_length: values.optional_number(element, "length"),
     centerline: coord_geom.read_centerline(geometry, stated_start, NamedPoints(root)),
     profile: if profile is some(chosen) { prof_align.read_profile(chosen) } else { none },
+    pavement: crown.map(percent => Pavement { crown: percent }),
     non_designs: non_designs(element, profile_name),
     unapplied: beside_centerline
       .filter(name => element.children.any(child => child.name == name))

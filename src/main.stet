@@ -6,6 +6,7 @@ import system
 import ./alignment { Alignment }
 import ./landxml
 import ./mismatch { Mismatch, Tolerance, Tolerances }
+import ./pavement { Crown }
 import ./road { Offset, Rejected, Road }
 import ./stakeout
 import ./stations { Spacing }
@@ -16,6 +17,7 @@ data Options {
   file: cli.FileOrDash,               // the LandXML file, or - for standard input
   spacing: Spacing = 20,              // stake every multiple of this station
   offsets: List<Offset>,              // to the right, or left if negative; 0 by default
+  crown: Crown?,                      // how steeply the unbanked road falls; adds the pavement
   alignment: Text?,                   // which alignment, if the file has several
   profile: Text?,                     // which profile, if it isn't the only design
   gap_tolerance: Tolerance = 0.005,   // how far pieces may miss each other
@@ -27,6 +29,7 @@ Options is cli.Cli {
   file as "FILE",
   spacing as "-s --spacing LENGTH",
   offsets as "-o --offset LENGTH",
+  crown as "--crown PERCENT",
   alignment as "--alignment NAME",
   profile as "--profile NAME",
   gap_tolerance as "--gap-tolerance LENGTH",
@@ -83,7 +86,12 @@ fn run(options: Options) -> u8 {
   claim before stakeout.print_table(road, _, _) { tell_warnings(road) returned _ }
 
   bytes = io.reader_or_stdin(options.file.path()).read_all() catch e { return stop(2, "{e}") }
-  choice = landxml.Choice { alignment: options.alignment, profile: options.profile }
+  choice = landxml.Choice {
+    alignment: options.alignment,
+    profile: options.profile,
+    crown: options.crown,
+  }
+
   alignment = landxml.read(bytes, choice) catch e {
     return match e {
       xml.Error(error) => stop(1, "line {error.line}: {error.message}")
@@ -108,6 +116,7 @@ spec fn is_from_file(alignment: Alignment, options: Options) -> Bool {
     identical(found, alignment)
       and choice.alignment == options.alignment
       and choice.profile == options.profile
+      and identical(choice.crown, options.crown)
       and any io.Reader.read_all(reader, _) returned contents {
         contents == bytes and any io.reader_or_stdin(path) returned opened {
           identical(path, options.file.path()) and identical(opened, reader)

@@ -74,7 +74,7 @@ test "every warning is told, and the table is still printed" with scenarios {
     """
 
   warnings = """
-    stakeout: warning: <Superelevation> isn't applied, so every elevation is the centerline's
+    stakeout: warning: <Superelevation> isn't applied, so every elevation is the centerline's (see --crown)
     stakeout: warning: <Cant> isn't applied, so every elevation is the centerline's
     stakeout: warning: <CrossSects> isn't applied, so every elevation is the centerline's
     stakeout: warning: the file doesn't state its units
@@ -448,5 +448,63 @@ test "each profile that's passed over has a warning, unless the user named one" 
       stdout: table_with(["49.0000", "49.5000", "50.0000"]),
       stderr: "stakeout: warning: the profile \"\" has the state \"destroyed\", so it isn't a design, but it's staked as you asked\n",
     }
+  })
+}
+
+test "a crown adds each stake's slope, and its pavement's elevation if there is one"
+    with scenarios {
+  table_text = """
+    station_ft,offset_ft,northing_ft,easting_ft,azimuth_deg,centerline_elevation_ft,cross_slope_pct,pavement_elevation_ft,point
+    0.0000,-12.0000,0.0000,-12.0000,0.000000,50.0000,-2.0000,49.7600,BEGIN
+    0.0000,0.0000,0.0000,0.0000,0.000000,50.0000,,50.0000,BEGIN
+    0.0000,12.0000,0.0000,12.0000,0.000000,50.0000,-2.0000,49.7600,BEGIN
+    50.0000,-12.0000,50.0000,-12.0000,0.000000,51.0000,-2.0000,50.7600,
+    50.0000,0.0000,50.0000,0.0000,0.000000,51.0000,,51.0000,
+    50.0000,12.0000,50.0000,12.0000,0.000000,51.0000,-2.0000,50.7600,
+    100.0000,-12.0000,100.0000,-12.0000,0.000000,,-2.0000,,END
+    100.0000,0.0000,100.0000,0.0000,0.000000,,,,END
+    100.0000,12.0000,100.0000,12.0000,0.000000,,-2.0000,,END
+    """
+
+  input = road_with(profile_of("<PVI>0 50</PVI><PVI>60 51.2</PVI>"))
+    .replace("Metric", "Imperial")
+    .replace("meter", "foot")
+  warnings = """
+    stakeout: warning: the profile only covers stations 0.0000 to 60.0000, so other elevations are left empty
+    """
+
+  with_tool(() => {
+    expect run_command("- --crown 2 -s 50 -o -12 -o 0 -o 12", input: input)
+      == CommandResult { stdout: table_text + "\n", stderr: warnings + "\n" }
+  })
+}
+
+test "a crown is any number from 0 to 20, and is only rounded to print" with scenarios {
+  with_tool(() => {
+    for (crown, cells) in [
+      ("0", "0.0000,51.2000"),
+      ("-0", "0.0000,51.2000"),
+      ("2.08333", "-2.0833,30.3667"),
+      ("20", "-20.0000,-148.8000"),
+    ] {
+      expect run_command("road.xml -o 1000 --crown {crown}").stdout.ends_with(",{cells},END\n")
+    }
+
+    for wrong in ["-0.0001", "20.0001", "NaN", "inf", "2%", "2,5", "''", ""] {
+      outcome = run_command("road.xml --crown {wrong}")
+      expect (outcome.exit_code, outcome.stdout) == (2, "")
+    }
+  })
+}
+
+test "with a crown, no warning says that every elevation is the centerline's" with scenarios {
+  input = road_with("<CrossSects/><Cant/><Profile>{finished}</Profile>")
+  warnings = """
+    stakeout: warning: <Cant> isn't applied, so the pavement's elevations don't allow for it
+    stakeout: warning: <CrossSects> isn't applied, so the pavement's elevations don't allow for it
+    """
+
+  with_tool(() => {
+    expect run_command("- --crown 2", input: input).stderr == warnings + "\n"
   })
 }

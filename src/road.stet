@@ -71,6 +71,18 @@ pub fn Road.stake(self, station: Station, offset: Offset) -> Stake {
   }
 }
 
+// There's none on the centerline, which is on neither side.
+pub fn Road.cross_slope(self, offset: Offset) -> F64? {
+  if offset == 0 { return none }
+  @alignment.pavement?.slope()
+}
+
+pub fn Road.pavement_elevation(self, station: Station, offset: Offset) -> F64? {
+  center = try @elevation_at(station)
+  slope = @cross_slope(offset) else return center
+  center + slope / 100.0 * F64(offset).abs()
+}
+
 // A profile's ends seldom match the centerline's exactly, so it reaches as much further as the gap
 // tolerance, and the rounding of a station.
 pub fn Road.elevation_at(self, station: Station) -> F64? {
@@ -119,9 +131,7 @@ pub fn Road.labels(self) -> Map<Station, List<Text>> {
 
 // Returns what the user should know about the table before anyone stakes from it.
 pub fn Road.warnings(self) -> List<Text> {
-  claim every name in @alignment.unapplied {
-    result.has("<{name}> isn't applied, so every elevation is the centerline's")
-  }
+  claim every name in @alignment.unapplied { result.has(@unapplied_warning(name)) }
 
   claim every profile in @alignment.non_designs { result.has(profile.warning()) }
 
@@ -142,10 +152,7 @@ pub fn Road.warnings(self) -> List<Text> {
     }
   }
 
-  var warnings = @alignment.unapplied.map(name => {
-    "<{name}> isn't applied, so every elevation is the centerline's"
-  })
-
+  var warnings = @alignment.unapplied.map(name => @unapplied_warning(name))
   if @alignment.unit is :unstated { warnings.push("the file doesn't state its units") }
   warnings.append(@alignment.non_designs.map(profile => profile.warning()))
   if @alignment.profile is some(profile) {
@@ -159,4 +166,14 @@ pub fn Road.warnings(self) -> List<Text> {
   }
 
   warnings
+}
+
+fn Road.unapplied_warning(self, name: Str) -> Text {
+  if @alignment.pavement is not none {
+    "<{name}> isn't applied, so the pavement's elevations don't allow for it"
+  } else if name == "Superelevation" {
+    "<{name}> isn't applied, so every elevation is the centerline's (see --crown)"
+  } else {
+    "<{name}> isn't applied, so every elevation is the centerline's"
+  }
 }

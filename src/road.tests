@@ -55,7 +55,7 @@ test "a profile that's wholly off the road gives no elevation, and a warning" {
 
 test "there's a warning for each thing that the table lacks" {
   expect read(straight_road("<Superelevation/>").replace("Units", "Other")).warnings() == [
-    "<Superelevation> isn't applied, so every elevation is the centerline's",
+    "<Superelevation> isn't applied, so every elevation is the centerline's (see --crown)",
     "the file doesn't state its units",
     "the alignment has no design profile, so the elevations are left empty",
   ]
@@ -64,8 +64,9 @@ test "there's a warning for each thing that the table lacks" {
 test "each part that isn't applied has a warning of its own" {
   name = each("Superelevation", "Cant", "CrossSects")
   level = profile_of("<PVI>1005 10</PVI><PVI>1105 10</PVI>")
+  hint = if name == "Superelevation" { " (see --crown)" } else { "" }
   expect read(straight_road("{level}<{name}><Anything/></{name}>")).warnings()
-    == ["<{name}> isn't applied, so every elevation is the centerline's"]
+    == ["<{name}> isn't applied, so every elevation is the centerline's{hint}"]
 }
 
 test "landmarks can share a station, and those off the road are left out" {

@@ -62,14 +62,29 @@ fn print_header(road: Road) {
 
   unit = road.alignment.unit.column_suffix
   position = "station{unit},offset{unit},northing{unit},easting{unit}"
-  Console.print("{position},azimuth_deg,centerline_elevation{unit},point")
+  pavement = if road.alignment.pavement is none {
+    ""
+  } else {
+    ",cross_slope_pct,pavement_elevation{unit}"
+  }
+
+  Console.print("{position},azimuth_deg,centerline_elevation{unit}{pavement},point")
 }
 
 fn row(road: Road, station: Station, offset: Offset, label: Str) -> Text {
   stake = road.stake(station, offset)
   position = "{length_text(stake.point.north)},{length_text(stake.point.east)}"
   elevation = stake.elevation.map(length_text) else ""
-  "{station},{offset},{position},{azimuth_text(stake.azimuth)},{elevation},{label}"
+  pavement = pavement_cells(road, station, offset)
+  "{station},{offset},{position},{azimuth_text(stake.azimuth)},{elevation}{pavement},{label}"
+}
+
+// Each cell has a comma before it. A table with no crown has neither.
+fn pavement_cells(road: Road, station: Station, offset: Offset) -> Text {
+  if road.alignment.pavement is none { return "" }
+  slope = road.cross_slope(offset).map(length_text) else ""
+  elevation = road.pavement_elevation(station, offset).map(length_text) else ""
+  ",{slope},{elevation}"
 }
 
 // Rounding first keeps a tiny negative number from printing as -0.0000.
