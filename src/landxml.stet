@@ -1,11 +1,12 @@
 // Finds one alignment in a LandXML document, and reads it. Other alignments, surfaces and the like
 // only have to be well-formed XML.
 import ./alignment { Alignment, NonDesign, Unit }
+import ./bank { Crown }
 import ./landxml/coord_geom
 import ./landxml/points { NamedPoints }
 import ./landxml/prof_align
 import ./landxml/values { allow_only, only_child, optional_child }
-import ./pavement { Crown, Pavement }
+import ./pavement { Pavement }
 import ./xml { Element }
 
 // A name is only needed where the file has more than one to choose from, or for a profile that

@@ -4,9 +4,9 @@ import cli
 import io
 import system
 import ./alignment { Alignment }
+import ./bank { Crown }
 import ./landxml
 import ./mismatch { Mismatch, Tolerance, Tolerances }
-import ./pavement { Crown }
 import ./road { Offset, Rejected, Road }
 import ./stakeout
 import ./stations { Spacing }
