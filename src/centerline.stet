@@ -17,9 +17,13 @@ pub fn Centerline.start_station(self) -> Measure { @segments[0].start_station }
 pub fn Centerline.end_station(self) -> Measure { @segments[@segments.size - 1].end_station }
 
 // A joint's station belongs to the piece that starts there.
-pub fn Centerline.pose_at(self, station: Station) -> Pose {
+pub fn Centerline.segment_at(self, station: Station) -> read Segment {
   index = @segments[1..].partition_point(later => nearest_station(later.start_station) <= station)
-  segment = @segments[index]
+  @segments[index]
+}
+
+pub fn Centerline.pose_at(self, station: Station) -> Pose {
+  segment = @segment_at(station)
 
   // Rounding to four places, or a tolerated jump in the stations, can put a station just outside
   // its piece. It then gets the piece's nearer end.

@@ -117,7 +117,7 @@ fn read_alignment(
     if child.name == "Profile" { allow_only(child, ["ProfAlign", "ProfSurf"]) }
   }
 
-  refuse_hidden_geometry(element)
+  values.refuse_hidden_geometry(element)
   profile = choose(candidate_profiles(element, profile_name), profile_name, "profile")
   geometry = only_child(element, "CoordGeom")
   stated_start = values.number(element, "staStart")
@@ -133,25 +133,6 @@ fn read_alignment(
       .filter(name => element.children.any(child => child.name == name))
       .map(name => copy name),
   }
-}
-
-// The readers pass over notes, repeated points and the text between elements. This makes sure that
-// those hold only what LandXML allows there.
-fn refuse_hidden_geometry(element: Element) {
-  match element.name {
-    "Feature" => allow_only(element, ["Property", "DocFileRef"])
-    "Property" | "DocFileRef" | "Start" | "PI" => allow_only(element, [])
-    "Alignment" | "CoordGeom" | "Line" | "Curve" | "Spiral" | "Profile" | "ProfAlign" => {
-      if not element.text.is_blank() {
-        fail element.error("holds stray text, which could be damaged geometry")
-      }
-    }
-    // These have geometry of their own, which doesn't place the centerline.
-    "AlignPIs" | "ProfSurf" | "Superelevation" | "Cant" | "CrossSects" => return
-    else => {}
-  }
-
-  for child in element.children { refuse_hidden_geometry(child) }
 }
 
 // This spells the names out again, so that a slip in the reader's lists can't change it too.

@@ -24,3 +24,67 @@ pub fn road_of_lines(count: Int, stated_length: F64, first_north: F64 = 0.0) -> 
     </Alignment></Alignments></LandXML>
     """
 }
+
+// A line, a spiral from station 100, an arc from 160, a spiral from 240, and a line from 300
+// to 400.
+pub fn right_turn(more: Str = "") -> Text {
+  """
+    <LandXML version="1.2"><Units><Metric linearUnit="meter"/></Units><Alignments>
+    <Alignment name="A" staStart="0" length="400"><CoordGeom>
+    <Line length="100"><Start>1000 2000</Start><End>1100 2000</End></Line>
+    <Spiral spiType="clothoid" rot="cw" length="60" radiusStart="INF" radiusEnd="300">
+    <Start>1100 2000</Start>
+    <PI>1140.020972459 2000</PI><End>1159.940027771 2001.998571883</End></Spiral>
+    <Curve rot="cw" length="80" radius="300">
+    <Start>1159.940027771 2001.998571883</Start>
+    <Center>1129.990002777 2300.499821466</Center><End>1237.541704056 2020.441556900</End></Curve>
+    <Spiral spiType="clothoid" rot="cw" length="60" radiusStart="300" radiusEnd="INF">
+    <Start>1237.541704056 2020.441556900</Start>
+    <PI>1256.230054843 2027.618506041</PI><End>1291.971702907 2045.624417021</End></Spiral>
+    <Line length="100"><Start>1291.971702907 2045.624417021</Start><End>1381.278998227 2090.615605077</End></Line>
+    </CoordGeom>
+    {more}
+    <Profile><ProfAlign name="FG">
+    <PVI>0 10</PVI>
+    <PVI>400 14</PVI>
+    </ProfAlign></Profile>
+    </Alignment></Alignments></LandXML>
+    """
+}
+
+// An arc to the left from station 0, and one to the right from 100 to 200.
+pub fn reverse_curves(more: Str = "") -> Text {
+  """
+    <LandXML version="1.2"><Units><Metric linearUnit="meter"/></Units><Alignments>
+    <Alignment name="A" staStart="0" length="200"><CoordGeom>
+    <Curve rot="ccw" length="100" radius="400">
+    <Start>1000 2000</Start>
+    <Center>1000 1600</Center><End>1098.961583702 1987.564968684</End></Curve>
+    <Curve rot="cw" length="100" radius="500">
+    <Start>1098.961583702 1987.564968684</Start>
+    <Center>1222.663563329 2472.021179540</Center><End>1197.673978694 1972.646049342</End></Curve>
+    </CoordGeom>
+    {more}
+    <Profile><ProfAlign name="FG">
+    <PVI>0 20</PVI>
+    <PVI>200 18</PVI>
+    </ProfAlign></Profile>
+    </Alignment></Alignments></LandXML>
+    """
+}
+
+// `stations` is all six, with spaces between them. Each value is on a line of its own.
+pub fn superelevation_of(stations: Str, rate: Str) -> Text {
+  at = stations.words().list()
+  """
+    <Superelevation>
+    <BeginRunoutSta>{at[0]}</BeginRunoutSta>
+    <BeginRunoffSta>{at[1]}</BeginRunoffSta>
+    <FullSuperSta>{at[2]}</FullSuperSta>
+    <FullSuperelev>{rate}</FullSuperelev>
+    <RunoffSta>{at[3]}</RunoffSta>
+    <StartofRunoutSta>{at[4]}</StartofRunoutSta>
+    <EndofRunoutSta>{at[5]}</EndofRunoutSta>
+    </Superelevation>
+    """
+}

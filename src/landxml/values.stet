@@ -27,6 +27,29 @@ pub fn allow_only(parent: Element, names: [Str]) {
   }
 }
 
+// The readers pass over notes, repeated points and the text between elements. This makes sure that
+// those hold only what LandXML allows there.
+pub fn refuse_hidden_geometry(element: Element) {
+  match element.name {
+    "Feature" => allow_only(element, ["Property", "DocFileRef"])
+    "Property" | "DocFileRef" | "Start" | "PI" => allow_only(element, [])
+    "Alignment" | "CoordGeom" | "Line" | "Curve" | "Spiral" | "Profile" | "ProfAlign" => {
+      refuse_stray_text(element)
+    }
+    // These have geometry of their own, which doesn't place the centerline.
+    "AlignPIs" | "ProfSurf" | "Superelevation" | "Cant" | "CrossSects" => return
+    else => {}
+  }
+
+  for child in element.children { refuse_hidden_geometry(child) }
+}
+
+pub fn refuse_stray_text(element: Element) {
+  if not element.text.is_blank() {
+    fail element.error("holds stray text, which could be damaged geometry")
+  }
+}
+
 pub fn optional_child(parent: Element, name: Str) -> read Element? {
   if parent.children.count(child => child.name == name) > 1 {
     fail parent.error("has more than one <{name}>")
@@ -50,6 +73,12 @@ pub fn number(element: Element, name: Str) -> Measure {
 
 pub fn optional_number(element: Element, name: Str) -> Measure? {
   if element.attributes.has(name) { number(element, name) } else { none }
+}
+
+// Reads the text of the only child that has this name.
+pub fn child_number(parent: Element, name: Str) -> Measure {
+  to_measure(only_child(parent, name).text.trim())
+    else fail parent.error("needs its <{name}> to be a number within a billion of 0")
 }
 
 // Reads the element's text as numbers with spaces between them.

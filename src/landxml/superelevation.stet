@@ -1,0 +1,105 @@
+// Reads a Superelevation, which banks one curve.
+import /src/bank { Bank, Crown, Rate, Side, Transition, are_in_order }
+import /src/centerline { Centerline }
+import /src/stations { Station, nearest_station }
+import /src/xml { Element }
+import ./values { allow_only, child_number }
+
+const value_names: List<Str> = [
+  "BeginRunoutSta",
+  "BeginRunoffSta",
+  "FullSuperSta",
+  "FullSuperelev",
+  "RunoffSta",
+  "StartofRunoutSta",
+  "EndofRunoutSta",
+]
+
+// Returns none if the element has none of the seven values.
+pub fn read_bank(element: Element, centerline: Centerline, crown: Crown) -> Bank? {
+  refuse_unsupported(element)
+  if not element.children.any(child => value_names.has(child.name)) { return none }
+
+  entry = Transition {
+    normal: read_station(element, "BeginRunoutSta"),
+    level: read_station(element, "BeginRunoffSta"),
+    full: read_station(element, "FullSuperSta"),
+  }
+
+  exit = Transition {
+    full: read_station(element, "RunoffSta"),
+    level: read_station(element, "StartofRunoutSta"),
+    normal: read_station(element, "EndofRunoutSta"),
+  }
+
+  if not are_in_order(entry, exit) {
+    order = "BeginRunoutSta < BeginRunoffSta < FullSuperSta <= RunoffSta < StartofRunoutSta < EndofRunoutSta"
+    fail element.error("needs its stations to rise, in the order {order}")
+  }
+
+  rate = read_rate(element, crown)
+  inside = find_inside(element, centerline, entry.full, exit.full)
+  Bank { entry, exit, rate, inside }
+}
+
+fn refuse_unsupported(element: Element) {
+  values.refuse_stray_text(element)
+  refuse_unknown_elements(element) catch inner {
+    fail element.error("can't be applied: on line {inner.line}, {inner.message}")
+  }
+
+  for child in element.children {
+    if child.name == "AdverseSE" and child.text.trim() != "non-adverse" {
+      fail element.error(
+        "has the <AdverseSE> \"{child.text.trim()}\", and only \"non-adverse\" is supported"
+      )
+    }
+  }
+}
+
+fn refuse_unknown_elements(element: Element) {
+  allow_only(element, value_names + ["AdverseSE"])
+  for child in element.children {
+    if not values.is_feature(child) { allow_only(child, []) }
+    values.refuse_hidden_geometry(child)
+  }
+}
+
+fn read_station(element: Element, name: Str) -> Station {
+  nearest_station(child_number(element, name))
+}
+
+// Exporters disagree on what the sign means, so the side comes from the centerline.
+fn read_rate(element: Element, crown: Crown) -> Rate {
+  rate = Rate.of(child_number(element, "FullSuperelev").abs())
+    else fail element.error("needs its <FullSuperelev> to be above 0%, and at most 20%")
+  if rate < crown {
+    fail element.error("has a <FullSuperelev> of {rate}%, which is below the crown of {crown}%")
+  }
+
+  rate
+}
+
+// The road is fully banked from `first` to `last`.
+fn find_inside(element: Element, centerline: Centerline, first: Station, last: Station) -> Side {
+  // The middle can be halfway between two stations. It's then on the lower one's piece.
+  below = (first + last).div(2, :floor)
+  above = (first + last).div(2, :ceiling)
+  middle = "has the middle of its full bank, from station {first} to {last},"
+  if below < nearest_station(centerline.start_station())
+      or above > nearest_station(centerline.end_station()) {
+    fail element.error("{middle} off the road")
+  }
+
+  curvature = match centerline.segment_at(below).piece.shape {
+    :line => 0.0
+    :arc(curvature) => curvature
+    :clothoid(at_start, at_end) => at_start + at_end
+  }
+
+  if curvature == 0.0 {
+    fail element.error("{middle} on a line, which has no inside")
+  }
+
+  if curvature > 0.0 { :right } else { :left }
+}
