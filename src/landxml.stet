@@ -5,8 +5,8 @@ import ./bank { Crown }
 import ./landxml/coord_geom
 import ./landxml/points { NamedPoints }
 import ./landxml/prof_align
+import ./landxml/superelevation
 import ./landxml/values { allow_only, only_child, optional_child }
-import ./pavement { Pavement }
 import ./xml { Element }
 
 // A name is only needed where the file has more than one to choose from, or for a profile that
@@ -121,18 +121,25 @@ fn read_alignment(
   profile = choose(candidate_profiles(element, profile_name), profile_name, "profile")
   geometry = only_child(element, "CoordGeom")
   stated_start = values.number(element, "staStart")
-  Alignment {
+  var alignment = Alignment {
     unit: read_unit(root),
     stated_start,
     stated_length: values.optional_number(element, "length"),
     centerline: coord_geom.read_centerline(geometry, stated_start, NamedPoints(root)),
     profile: if profile is some(chosen) { prof_align.read_profile(chosen) } else { none },
-    pavement: crown.map(percent => Pavement { crown: percent }),
+    pavement: none,
     non_designs: non_designs(element, profile_name),
     unapplied: beside_centerline
       .filter(name => element.children.any(child => child.name == name))
       .map(name => copy name),
   }
+
+  if crown is some(percent) {
+    alignment.pavement = superelevation.read_pavement(element, alignment.centerline, percent)
+    alignment.unapplied.retain(name => name != "Superelevation")
+  }
+
+  alignment
 }
 
 // This spells the names out again, so that a slip in the reader's lists can't change it too.

@@ -1,6 +1,6 @@
 // These tests run the real main on a simulated machine.
 import server/scenarios { CommandResult, run_command, start_command }
-import ./samples { profile_of, road_of_lines, straight_road }
+import ./samples { profile_of, right_turn, road_of_lines, straight_road, superelevation_of }
 
 const mill_road: Str = embed "../examples/mill-road.xml"
 
@@ -466,10 +466,12 @@ test "a crown adds each stake's slope, and its pavement's elevation if there is 
     100.0000,12.0000,100.0000,12.0000,0.000000,,-2.0000,,END
     """
 
-  input = road_with(profile_of("<PVI>0 50</PVI><PVI>60 51.2</PVI>"))
+  blank = "\n<Superelevation staStart='0' staEnd='100'/>"
+  input = road_with(blank + profile_of("<PVI>0 50</PVI><PVI>60 51.2</PVI>"))
     .replace("Metric", "Imperial")
     .replace("meter", "foot")
   warnings = """
+    stakeout: warning: line 3: <Superelevation> has no stations and no rate, so it leaves the crown as it is
     stakeout: warning: the profile only covers stations 0.0000 to 60.0000, so other elevations are left empty
     """
 
@@ -506,5 +508,54 @@ test "with a crown, no warning says that every elevation is the centerline's" wi
 
   with_tool(() => {
     expect run_command("- --crown 2", input: input).stderr == warnings + "\n"
+  })
+}
+
+const six_percent = superelevation_of("75 100 160 240 300 325", "6")
+
+test "a banked curve's outside is raised, and its inside is lowered" with scenarios {
+  with_tool(() => {
+    outcome = run_command("- --crown 2.5 -s 70 -o -4 -o 4", input: right_turn(six_percent))
+    expect outcome.stderr == ""
+    expect outcome.stdout.lines().filter(row => row.starts_with("210.")) == [
+      "210.0000,-4.0000,1210.0993,2007.2448,15.278875,12.1000,6.0000,12.3400,",
+      "210.0000,4.0000,1207.9912,2014.9620,15.278875,12.1000,-6.0000,11.8600,",
+    ]
+  })
+}
+
+test "a faulty Superelevation stops the table, but is only read if there's a crown" with scenarios {
+  (bank, cause) = each(
+    (
+      six_percent.replace("<StartofRunoutSta>300</StartofRunoutSta>", ""),
+      "has no <StartofRunoutSta>",
+    ),
+    (
+      six_percent.replace(">6<", ">0.06<"),
+      "has a <FullSuperelev> of 0.06%, which is below the crown of 2.5%",
+    ),
+    (
+      superelevation_of("10 20 40 60 80 90", "6"),
+      "has the middle of its full bank, from station 40.0000 to 60.0000, on a line, which has no inside",
+    ),
+  )
+  table_text = """
+    station_m,offset_m,northing_m,easting_m,azimuth_deg,centerline_elevation_m,point
+    0.0000,4.0000,1000.0000,2004.0000,0.000000,10.0000,BEGIN
+    100.0000,4.0000,1100.0000,2004.0000,0.000000,11.0000,TS
+    160.0000,4.0000,1159.5407,2005.9786,5.729578,11.6000,SC
+    200.0000,4.0000,1198.4317,2012.5211,13.369015,12.0000,
+    240.0000,4.0000,1236.1077,2024.1757,21.008452,12.4000,CS
+    300.0000,4.0000,1290.1721,2049.1967,26.738030,13.0000,ST
+    400.0000,4.0000,1379.4794,2094.1879,26.738030,14.0000,END
+    """
+
+  with_tool(() => {
+    expect run_command("- --crown 2.5", input: right_turn(bank))
+      == rejection(["line 15: <Superelevation> {cause}"])
+    expect run_command("- -s 200 -o 4", input: right_turn(bank)) == CommandResult {
+      stdout: table_text + "\n",
+      stderr: "stakeout: warning: <Superelevation> isn't applied, so every elevation is the centerline's (see --crown)\n",
+    }
   })
 }

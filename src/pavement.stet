@@ -1,6 +1,40 @@
-// A road seen in cross section: one slope on each side of the centerline.
-import ./bank { Crown }
+// A road seen in cross section: it has its crown, except where a curve is banked.
+import ./bank { Bank, Crown, Side }
+import ./stations { Station }
 
-pub data Pavement { crown: Crown }
+pub type Pavement {
+  pub readonly crown: Crown,
+  pub readonly banks: List<Bank>,       // In order of their starts, and then as in the file
+  pub readonly blank_lines: List<Int>,  // The line of each Superelevation that has no values
+  furthest_ends: List<Station>,         // For each bank, how far it or any before it reaches
+}
 
-pub fn Pavement.slope(self) -> F64 { -@crown }
+pub fn Pavement.new(crown: Crown, banks: [Bank], blank_lines: [Int]) -> Pavement {
+  sorted = banks.sorted_by(bank => bank.start())
+  var furthest_ends = List<Station>()
+  for bank in sorted {
+    furthest_ends.push(max(bank.end(), furthest_ends.last() else bank.end()))
+  }
+
+  Pavement { crown, banks: sorted, blank_lines, furthest_ends }
+}
+
+pub fn Pavement.slope_at(self, station: Station, side: Side) -> F64 {
+  bank = @bank_at(station) else return -@crown
+  bank.slope_at(station, side, @crown)
+}
+
+// Where banks overlap, the one that began last governs.
+pub fn Pavement.bank_at(self, station: Station) -> Bank? {
+  begun = @banks.partition_point(bank => bank.start() <= station)
+
+  // Without this, each station between two banks would search back to the start of the road.
+  if begun == 0 or @furthest_ends[begun - 1] < station { return none }
+  @banks[try @banks[..begun].find_last_where(bank => bank.covers(station))]
+}
+
+pub fn Pavement.warnings(self) -> List<Text> { @blank_lines.map(blank_warning) }
+
+pub fn blank_warning(line: Int) -> Text {
+  "line {line}: <Superelevation> has no stations and no rate, so it leaves the crown as it is"
+}

@@ -72,14 +72,14 @@ pub fn Road.stake(self, station: Station, offset: Offset) -> Stake {
 }
 
 // There's none on the centerline, which is on neither side.
-pub fn Road.cross_slope(self, offset: Offset) -> F64? {
+pub fn Road.cross_slope(self, station: Station, offset: Offset) -> F64? {
   if offset == 0 { return none }
-  @alignment.pavement?.slope()
+  @alignment.pavement?.slope_at(station, if offset < 0 { :left } else { :right })
 }
 
 pub fn Road.pavement_elevation(self, station: Station, offset: Offset) -> F64? {
   center = try @elevation_at(station)
-  slope = @cross_slope(offset) else return center
+  slope = @cross_slope(station, offset) else return center
   center + slope / 100.0 * F64(offset).abs()
 }
 
@@ -153,6 +153,7 @@ pub fn Road.warnings(self) -> List<Text> {
   }
 
   var warnings = @alignment.unapplied.map(name => @unapplied_warning(name))
+  if @alignment.pavement is some(pavement) { warnings.append(pavement.warnings()) }
   if @alignment.unit is :unstated { warnings.push("the file doesn't state its units") }
   warnings.append(@alignment.non_designs.map(profile => profile.warning()))
   if @alignment.profile is some(profile) {

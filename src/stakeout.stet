@@ -82,7 +82,7 @@ fn row(road: Road, station: Station, offset: Offset, label: Str) -> Text {
 // Each cell has a comma before it. A table with no crown has neither.
 fn pavement_cells(road: Road, station: Station, offset: Offset) -> Text {
   if road.alignment.pavement is none { return "" }
-  slope = road.cross_slope(offset).map(length_text) else ""
+  slope = road.cross_slope(station, offset).map(length_text) else ""
   elevation = road.pavement_elevation(station, offset).map(length_text) else ""
   ",{slope},{elevation}"
 }

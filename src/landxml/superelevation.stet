@@ -1,6 +1,7 @@
-// Reads a Superelevation, which banks one curve.
+// Reads an alignment's Superelevations, each of which banks one curve.
 import /src/bank { Bank, Crown, Rate, Side, Transition, are_in_order }
 import /src/centerline { Centerline }
+import /src/pavement { Pavement }
 import /src/stations { Station, nearest_station }
 import /src/xml { Element }
 import ./values { allow_only, child_number }
@@ -15,8 +16,21 @@ const value_names: List<Str> = [
   "EndofRunoutSta",
 ]
 
+pub fn read_pavement(alignment: Element, centerline: Centerline, crown: Crown) -> Pavement {
+  var banks = List<Bank>(), blank_lines = List<Int>()
+  for part in alignment.children {
+    if part.name != "Superelevation" { continue }
+    match read_bank(part, centerline, crown) {
+      some(bank) => banks.push(bank)
+      none => blank_lines.push(part.line)
+    }
+  }
+
+  Pavement(crown, banks, blank_lines)
+}
+
 // Returns none if the element has none of the seven values.
-pub fn read_bank(element: Element, centerline: Centerline, crown: Crown) -> Bank? {
+fn read_bank(element: Element, centerline: Centerline, crown: Crown) -> Bank? {
   refuse_unsupported(element)
   if not element.children.any(child => value_names.has(child.name)) { return none }
 
