@@ -72,6 +72,7 @@ pub fn Alignment.mismatches(self, tolerances: Tolerances) -> List<Mismatch> {
 
   var found = @centerline.mismatches(tolerances) + @extent_mismatches(tolerances)
   if @profile is some(profile) { found.append(profile.mismatches(tolerances)) }
+  if @pavement is some(pavement) { found.append(pavement.mismatches(tolerances)) }
   found
 }
 

@@ -1,6 +1,8 @@
 // These tests run the real main on a simulated machine.
 import server/scenarios { CommandResult, run_command, start_command }
-import ./samples { profile_of, right_turn, road_of_lines, straight_road, superelevation_of }
+import ./samples {
+  profile_of, reverse_curves, right_turn, road_of_lines, straight_road, superelevation_of,
+}
 
 const mill_road: Str = embed "../examples/mill-road.xml"
 
@@ -557,5 +559,30 @@ test "a faulty Superelevation stops the table, but is only read if there's a cro
       stdout: table_text + "\n",
       stderr: "stakeout: warning: <Superelevation> isn't applied, so every elevation is the centerline's (see --crown)\n",
     }
+  })
+}
+
+// The banks are out of order, and run past the road's ends. The earlier one ends at station 100.
+fn banked_reverse_curves(later_start: Str) -> Text {
+  later = superelevation_of("{later_start} 120 150 150 190 210", "-2")
+  reverse_curves(later + superelevation_of("-30 -10 30 40 80 100", "-4"))
+}
+
+test "an overlap of two banks is listed with the other mismatches" with scenarios {
+  input = banked_reverse_curves("99.9949")
+  limit = "(--gap-tolerance allows 0.005 m)"
+  overlap =
+    "station 99.9949: the <Superelevation> that begins here overlaps another by 0.0051 m {limit}"
+  with_tool(() => {
+    expect run_command("- --crown 2", input: input)
+      == rejection([overlap, "the alignment is rejected"])
+    expect run_command("- --crown 2", input: input.replace(`length="200"`, `length="201"`))
+      == rejection([
+        overlap,
+        "station 200.0000: the pieces' total length differs from the alignment's by 1 m (--gap-tolerance allows 0.01 m)",
+        "the alignment is rejected",
+      ])
+    expect run_command("- --crown 2 --gap-tolerance 0.0051", input: input).exit_code == 0
+    expect run_command("-", input: input).exit_code == 0
   })
 }

@@ -16,6 +16,7 @@ pub table Kind | quantity: Quantity | wording: Str {
   wrong_length | :length            | "the pieces' total length differs from the alignment's"
   grade_break  | :grade             | "the grade changes, with no vertical curve,"
   overlap      | :length            | "a vertical curve overruns its neighbor in the profile"
+  bank_overlap | :length            | "the <Superelevation> that begins here overlaps another"
 }
 
 pub data Mismatch { kind: Kind, station: F64, size: F64, allowed: F64 }

@@ -1,5 +1,6 @@
 // A road seen in cross section: it has its crown, except where a curve is banked.
 import ./bank { Bank, Crown, Side }
+import ./mismatch { Mismatch, Tolerances, check }
 import ./stations { Station }
 
 pub type Pavement {
@@ -33,7 +34,40 @@ pub fn Pavement.bank_at(self, station: Station) -> Bank? {
   @banks[try @banks[..begun].find_last_where(bank => bank.covers(station))]
 }
 
-pub fn Pavement.warnings(self) -> List<Text> { @blank_lines.map(blank_warning) }
+pub fn Pavement.mismatches(self, tolerances: Tolerances) -> List<Mismatch> {
+  var found = List<Mismatch>()
+  for i, earlier in @banks {
+    for j in i + 1..@banks.size {
+      later = @banks[j]
+      if later.start() >= earlier.end() { break }
+      found.append(
+        check(:bank_overlap, F64(later.start()), overlap(earlier, later), tolerances.gap)
+      )
+    }
+  }
+
+  found
+}
+
+// Returns the length that two banks share, which is negative if they're apart.
+fn overlap(earlier: Bank, later: Bank) -> F64 {
+  F64(min(earlier.end(), later.end()) - later.start())
+}
+
+pub fn Pavement.warnings(self) -> List<Text> {
+  var warnings = @blank_lines.map(blank_warning)
+
+  // A gap tolerance that's as long as a bank lets another hide it altogether.
+  for i in 1..@banks.size {
+    if @banks[i - 1].start() == @banks[i].start() { warnings.push(tie_warning(@banks[i].start())) }
+  }
+
+  warnings
+}
+
+pub fn tie_warning(station: Station) -> Text {
+  "station {station}: more than one <Superelevation> begins here, and the last in the file governs"
+}
 
 pub fn blank_warning(line: Int) -> Text {
   "line {line}: <Superelevation> has no stations and no rate, so it leaves the crown as it is"

@@ -29,3 +29,30 @@ test "a bank governs again after those that are inside it" {
   banks = [bank_over(0, 100), bank_over(10, 14), bank_over(20, 24)]
   expect left_slopes(banks, [14, 14.0001, 21, 50, 101]) == [-2.0, 6.0, 0.0, 6.0, -2.0]
 }
+
+fn overlaps(banks: [Bank]) -> List<(F64, F64)> {
+  tolerances = Tolerances { gap: 0.005, angle: 0.01, grade: 0.01 }
+  Pavement(2.0, banks, []).mismatches(tolerances).map(found => (found.station, found.size))
+}
+
+test "banks may overlap by the gap tolerance, at any station" {
+  joint: Station = each(-999_999_000.0003, 0, 100, 999_999_000.0007)
+  earlier = bank_over(joint - 100, joint)
+  expect overlaps([bank_over(joint - 0.005, joint + 100), earlier]) == []
+  expect overlaps([bank_over(joint - 0.0051, joint + 100), earlier])
+    == [(F64(joint - 0.0051), 0.0051)]
+}
+
+test "every pair that overlaps is listed, with the length that they share" {
+  expect overlaps([bank_over(0, 100), bank_over(10, 20), bank_over(50, 130), bank_over(95, 200)])
+    == [(10.0, 10.0), (50.0, 50.0), (95.0, 5.0), (95.0, 35.0)]
+  expect overlaps([bank_over(0, 100), bank_over(0, 100)]) == [(0.0, 100.0)]
+}
+
+test "of two banks that begin together, the last in the file governs, with a warning" {
+  pavement = Pavement(2.0, [bank_over(0, 10), Bank { ..bank_over(0, 10), rate: 4.0 }], [])
+  expect pavement.slope_at(5, :left) == 4.0
+  expect pavement.warnings() == [
+    "station 0.0000: more than one <Superelevation> begins here, and the last in the file governs",
+  ]
+}
