@@ -1,7 +1,7 @@
 // One banked curve, which LandXML calls a Superelevation. The road tilts about its centerline.
 //
 // A slope is in percent, outward from the centerline, and is negative where the pavement falls.
-import ./stations { Station }
+import ./stations { Length, Station }
 
 // How steeply the unbanked road falls to each side.
 pub type Crown = F64 where 0.0 <= it <= 20.0, "has to be from 0 to 20"
@@ -53,4 +53,29 @@ fn Bank.outside_slope(self, station: Station, crown: Crown) -> F64 {
 // This changes steadily from 0 at `from` to 1 at `to`.
 fn progress(from: Station, to: Station, station: Station) -> F64 {
   F64((station.units - from.units).abs()) / F64((to.units - from.units).abs())
+}
+
+// A bank's named points. Those that share a station are listed in this order.
+pub table Mark  | label: Str {
+  normal_crown  | "NC"
+  level_crown   | "LC"
+  reverse_crown | "RC"
+  full_super    | "FS"
+}
+
+pub fn Bank.marks(self, crown: Crown) -> List<(Station, Mark)> {
+  require crown <= @rate
+
+  [@entry, @exit].flat_map(transition => [
+    (transition.normal, Mark.normal_crown),
+    (transition.level, Mark.level_crown),
+    (transition.reverse_crown(crown, @rate), Mark.reverse_crown),
+    (transition.full, Mark.full_super),
+  ])
+}
+
+// Returns the station that's nearest to where the outside rises by the crown.
+fn Transition.reverse_crown(self, crown: Crown, rate: Rate) -> Station {
+  units = F64(@level.units) + F64(@full.units - @level.units) * crown / rate
+  Length.units(units.round().to_int() else panic("it's between two stations"))
 }

@@ -515,14 +515,44 @@ test "with a crown, no warning says that every elevation is the centerline's" wi
 
 const six_percent = superelevation_of("75 100 160 240 300 325", "6")
 
-test "a banked curve's outside is raised, and its inside is lowered" with scenarios {
+test "a banked curve has its slopes, and its points are staked at any spacing" with scenarios {
+  table_text = """
+    station_m,offset_m,northing_m,easting_m,azimuth_deg,centerline_elevation_m,cross_slope_pct,pavement_elevation_m,point
+    0.0000,-4.0000,1000.0000,1996.0000,0.000000,10.0000,-2.5000,9.9000,BEGIN
+    0.0000,4.0000,1000.0000,2004.0000,0.000000,10.0000,-2.5000,9.9000,BEGIN
+    70.0000,-4.0000,1070.0000,1996.0000,0.000000,10.7000,-2.5000,10.6000,
+    70.0000,4.0000,1070.0000,2004.0000,0.000000,10.7000,-2.5000,10.6000,
+    75.0000,-4.0000,1075.0000,1996.0000,0.000000,10.7500,-2.5000,10.6500,NC
+    75.0000,4.0000,1075.0000,2004.0000,0.000000,10.7500,-2.5000,10.6500,NC
+    100.0000,-4.0000,1100.0000,1996.0000,0.000000,11.0000,0.0000,11.0000,TS LC
+    100.0000,4.0000,1100.0000,2004.0000,0.000000,11.0000,-2.5000,10.9000,TS LC
+    125.0000,-4.0000,1125.0687,1996.1453,0.994718,11.2500,2.5000,11.3500,RC
+    125.0000,4.0000,1124.9298,2004.1441,0.994718,11.2500,-2.5000,11.1500,RC
+    140.0000,-4.0000,1140.1698,1996.5965,2.546479,11.4000,4.0000,11.5600,
+    140.0000,4.0000,1139.8144,2004.5886,2.546479,11.4000,-4.0000,11.2400,
+    160.0000,-4.0000,1160.3394,1998.0186,5.729578,11.6000,6.0000,11.8400,SC FS
+    160.0000,4.0000,1159.5407,2005.9786,5.729578,11.6000,-6.0000,11.3600,SC FS
+    210.0000,-4.0000,1210.0993,2007.2448,15.278875,12.1000,6.0000,12.3400,
+    210.0000,4.0000,1207.9912,2014.9620,15.278875,12.1000,-6.0000,11.8600,
+    240.0000,-4.0000,1238.9757,2016.7074,21.008452,12.4000,6.0000,12.6400,CS FS
+    240.0000,4.0000,1236.1077,2024.1757,21.008452,12.4000,-6.0000,12.1600,CS FS
+    275.0000,-4.0000,1271.3178,2030.9032,25.743312,12.7500,2.5000,12.8500,RC
+    275.0000,4.0000,1267.8431,2038.1092,25.743312,12.7500,-2.5000,12.6500,RC
+    280.0000,-4.0000,1275.8370,2033.1004,26.101411,12.8000,2.0000,12.8800,
+    280.0000,4.0000,1272.3173,2040.2845,26.101411,12.8000,-2.5000,12.7000,
+    300.0000,-4.0000,1293.7714,2042.0521,26.738030,13.0000,0.0000,13.0000,ST LC
+    300.0000,4.0000,1290.1721,2049.1967,26.738030,13.0000,-2.5000,12.9000,ST LC
+    325.0000,-4.0000,1316.0982,2053.2999,26.738030,13.2500,-2.5000,13.1500,NC
+    325.0000,4.0000,1312.4989,2060.4445,26.738030,13.2500,-2.5000,13.1500,NC
+    350.0000,-4.0000,1338.4250,2064.5477,26.738030,13.5000,-2.5000,13.4000,
+    350.0000,4.0000,1334.8257,2071.6923,26.738030,13.5000,-2.5000,13.4000,
+    400.0000,-4.0000,1383.0786,2087.0433,26.738030,14.0000,-2.5000,13.9000,END
+    400.0000,4.0000,1379.4794,2094.1879,26.738030,14.0000,-2.5000,13.9000,END
+    """
+
   with_tool(() => {
-    outcome = run_command("- --crown 2.5 -s 70 -o -4 -o 4", input: right_turn(six_percent))
-    expect outcome.stderr == ""
-    expect outcome.stdout.lines().filter(row => row.starts_with("210.")) == [
-      "210.0000,-4.0000,1210.0993,2007.2448,15.278875,12.1000,6.0000,12.3400,",
-      "210.0000,4.0000,1207.9912,2014.9620,15.278875,12.1000,-6.0000,11.8600,",
-    ]
+    expect run_command("- --crown 2.5 -s 70 -o -4 -o 4", input: right_turn(six_percent))
+      == CommandResult { stdout: table_text + "\n" }
   })
 }
 
@@ -584,5 +614,62 @@ test "an overlap of two banks is listed with the other mismatches" with scenario
       ])
     expect run_command("- --crown 2 --gap-tolerance 0.0051", input: input).exit_code == 0
     expect run_command("-", input: input).exit_code == 0
+  })
+}
+
+test "banks can come in any order, meet at a station, and run past the road's ends" with scenarios {
+  table_text = """
+    station_m,offset_m,northing_m,easting_m,azimuth_deg,centerline_elevation_m,cross_slope_pct,pavement_elevation_m,point
+    0.0000,-3.0000,1000.0000,1997.0000,0.000000,20.0000,-2.0000,19.9400,BEGIN
+    0.0000,3.0000,1000.0000,2003.0000,0.000000,20.0000,1.0000,20.0300,BEGIN
+    10.0000,-3.0000,1009.9240,1996.8759,358.567606,19.9000,-2.0000,19.8400,RC
+    10.0000,3.0000,1010.0740,2002.8741,358.567606,19.9000,2.0000,19.9600,RC
+    30.0000,-3.0000,1029.7471,1995.8840,355.702817,19.7000,-4.0000,19.5800,FS
+    30.0000,3.0000,1030.1967,2001.8671,355.702817,19.7000,4.0000,19.8200,FS
+    40.0000,-3.0000,1039.6339,1995.0167,354.270422,19.6000,-4.0000,19.4800,FS
+    40.0000,3.0000,1040.2329,2000.9867,354.270422,19.6000,4.0000,19.7200,FS
+    55.0000,-3.0000,1054.4157,1993.2530,352.121830,19.4500,-2.5000,19.3750,
+    55.0000,3.0000,1055.2381,1999.1964,352.121830,19.4500,2.5000,19.5250,
+    60.0000,-3.0000,1059.3269,1992.5421,351.405633,19.4000,-2.0000,19.3400,RC
+    60.0000,3.0000,1060.2236,1998.4747,351.405633,19.4000,2.0000,19.4600,RC
+    80.0000,-3.0000,1078.8717,1989.0864,348.540844,19.2000,-2.0000,19.1400,LC
+    80.0000,3.0000,1080.0637,1994.9668,348.540844,19.2000,0.0000,19.2000,LC
+    100.0000,-3.0000,1098.2194,1984.6582,345.676055,19.0000,-2.0000,18.9400,PRC NC
+    100.0000,3.0000,1099.7038,1990.4717,345.676055,19.0000,-2.0000,18.9400,PRC NC
+    110.0000,-3.0000,1107.9909,1982.2670,346.821971,18.9000,-1.0000,18.8700,
+    110.0000,3.0000,1109.3587,1988.1090,346.821971,18.9000,-2.0000,18.8400,
+    120.0000,-3.0000,1117.8082,1980.0716,347.967886,18.8000,0.0000,18.8000,LC
+    120.0000,3.0000,1119.0590,1985.9398,347.967886,18.8000,-2.0000,18.7400,LC
+    150.0000,-3.0000,1147.4962,1974.6693,351.405633,18.5000,2.0000,18.5600,RC FS
+    150.0000,3.0000,1148.3928,1980.6020,351.405633,18.5000,-2.0000,18.4400,RC FS
+    165.0000,-3.0000,1162.4483,1972.6384,353.124506,18.3500,1.2500,18.3875,
+    165.0000,3.0000,1163.1666,1978.5953,353.124506,18.3500,-2.0000,18.2900,
+    190.0000,-3.0000,1187.4823,1970.2530,355.989295,18.1000,0.0000,18.1000,LC
+    190.0000,3.0000,1187.9020,1976.2383,355.989295,18.1000,-2.0000,18.0400,LC
+    200.0000,-3.0000,1197.5240,1969.6498,357.135211,18.0000,-1.0000,17.9700,END
+    200.0000,3.0000,1197.8239,1975.6423,357.135211,18.0000,-2.0000,17.9400,END
+    """
+
+  with_tool(() => {
+    expect run_command("- --crown 2 -s 55 -o -3 -o 3", input: banked_reverse_curves("100"))
+      == CommandResult { stdout: table_text + "\n" }
+  })
+}
+
+test "a crown moves no stake, and its pavement is the same at any spacing and other offsets" (
+  tenths: Tenths,
+  offset: i8,
+  other_offset: i8,
+) with scenarios {
+  fine = "-s {F64(tenths) / 2.0} -o {other_offset} -o {offset}"
+  coarse = "-s {tenths} -o {offset}"
+  input = right_turn(six_percent)
+  with_tool(() => {
+    fine_table = run_command("- {fine} --crown 2.5", input: input).stdout
+    coarse_table = run_command("- {coarse} --crown 2.5", input: input).stdout
+    plain_table = run_command("- {fine}", input: input).stdout
+    expect coarse_table.lines().size >= 11 and plain_table.lines().size >= 13
+    for row in coarse_table.lines() { expect fine_table.lines().has(row) }
+    for row in plain_table.lines()[1..] { expect fine_table.contains("\n{row.cut_last(',').0},") }
   })
 }

@@ -1,7 +1,7 @@
 // A road seen in cross section: it has its crown, except where a curve is banked.
 import ./bank { Bank, Crown, Side }
 import ./mismatch { Mismatch, Tolerances, check }
-import ./stations { Station }
+import ./stations { Landmark, Station }
 
 pub type Pavement {
   pub readonly crown: Crown,
@@ -52,6 +52,14 @@ pub fn Pavement.mismatches(self, tolerances: Tolerances) -> List<Mismatch> {
 // Returns the length that two banks share, which is negative if they're apart.
 fn overlap(earlier: Bank, later: Bank) -> F64 {
   F64(min(earlier.end(), later.end()) - later.start())
+}
+
+// Returns the banks' named points, with no name twice at one station.
+pub fn Pavement.landmarks(self) -> List<Landmark> {
+  var marks = @banks.flat_map(bank => bank.marks(@crown))
+  marks.sort_by(((station, mark)) => (station, Int(mark)))
+  marks.dedup()
+  marks.map(((station, mark)) => Landmark { station, label: mark.label })
 }
 
 pub fn Pavement.warnings(self) -> List<Text> {

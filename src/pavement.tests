@@ -56,3 +56,23 @@ test "of two banks that begin together, the last in the file governs, with a war
     "station 0.0000: more than one <Superelevation> begins here, and the last in the file governs",
   ]
 }
+
+fn points(crown: Crown, banks: [Bank]) -> Text {
+  Pavement(crown, banks, [])
+    .landmarks()
+    .map(point => "{F64(point.station)} {point.label}")
+    .join(", ")
+}
+
+test "an RC is at the nearest station, which can be an LC's or an FS's" {
+  banks = [bank_over(-5, 5)]
+  expect points(4.0, banks) == "-5 NC, -4 LC, -3.3333 RC, -3 FS, 3 FS, 3.3333 RC, 4 LC, 5 NC"
+  expect points(2.0, banks) == "-5 NC, -4 LC, -3.6667 RC, -3 FS, 3 FS, 3.6667 RC, 4 LC, 5 NC"
+  expect points(0.0, banks) == "-5 NC, -4 LC, -4 RC, -3 FS, 3 FS, 4 LC, 4 RC, 5 NC"
+  expect points(6.0, banks) == "-5 NC, -4 LC, -3 RC, -3 FS, 3 RC, 3 FS, 4 LC, 5 NC"
+}
+
+test "the names at one station are in order and once each, even from different banks" {
+  expect points(3.0, [bank_over(0, 4), bank_over(2, 6)])
+    == "0 NC, 1 LC, 1.5 RC, 2 NC, 2 FS, 2.5 RC, 3 LC, 3.5 RC, 4 NC, 4 FS, 4.5 RC, 5 LC, 6 NC"
+}

@@ -114,6 +114,7 @@ pub fn Road.labels(self) -> Map<Station, List<Text>> {
 
   var landmarks = @alignment.centerline.landmarks()
   if @alignment.profile is some(profile) { landmarks.append(profile.landmarks()) }
+  if @alignment.pavement is some(pavement) { landmarks.append(pavement.landmarks()) }
   var labels = Map<Station, List<Text>>()
   labels[@start()] = ["BEGIN"]
   labels.get_or_insert(@end(), []).push("END")
