@@ -673,3 +673,18 @@ test "a crown moves no stake, and its pavement is the same at any spacing and ot
     for row in plain_table.lines()[1..] { expect fine_table.contains("\n{row.cut_last(',').0},") }
   })
 }
+
+test "an extreme bank gives a table of finite numbers" with scenarios {
+  stations = each(
+    "-1e9 -999999999.9999 200 200 999999999.9999 1e9",
+    "-1e9 199.9999 200 200 200.0001 1e9",
+    "199.9998 199.9999 200 200 200.0001 200.0002",
+  )
+  (crown, rate) = each(("0", "5e-324"), ("5e-324", "5e-324"), ("5e-324", "20"), ("19.9", "19.9"))
+  input = right_turn(superelevation_of(stations, rate))
+  with_tool(() => {
+    outcome = run_command("- -o -1000000000 -o 1000000000 --crown {crown}", input: input)
+    expect (outcome.exit_code, outcome.stderr) == (0, "")
+    for word in ["NaN", "Infinity", "-0.0000,"] { expect not outcome.stdout.contains(word) }
+  })
+}

@@ -18,3 +18,23 @@ awk 'BEGIN {
 test "$(wc -l < table.csv)" -eq 1000002
 grep -qx '999900.0000,0.0000,599940.0000,799920.0000,53.130102,0.8750,POT' table.csv
 test "$(tail -n 1 table.csv)" = '1000000.0000,0.0000,600000.0000,800000.0000,53.130102,0.0000,END'
+
+# One arc of 1,000 km, with 100,000 banks from last to first, and the crown between them.
+awk 'BEGIN {
+  print "<LandXML><Units><Metric linearUnit=\"meter\"/></Units><Alignments><Alignment staStart=\"0\">"
+  print "<CoordGeom><Curve rot=\"cw\" length=\"1000000\"><Start>0 0</Start><Center>0 1000000</Center>"
+  printf "<End>%.6f %.6f</End></Curve></CoordGeom>\n", 1000000 * sin(1), 1000000 * (1 - cos(1))
+  split("BeginRunoutSta BeginRunoffSta FullSuperSta RunoffSta StartofRunoutSta EndofRunoutSta", tags)
+  for (i = 99999; i >= 0; i--) {
+    printf "<Superelevation><FullSuperelev>4</FullSuperelev>"
+    for (j = 1; j <= 6; j++) printf "<%s>%d</%s>", tags[j], 10 * i + j, tags[j]
+    print "</Superelevation>"
+  }
+  print "<Profile><ProfAlign><PVI>0 7</PVI><PVI>1000000 7</PVI></ProfAlign></Profile>"
+  print "</Alignment></Alignments></LandXML>"
+}' > banked.xml
+
+"$PROGRAM" banked.xml --spacing 1 --offset -5 --crown 2 > table.csv
+test "$(wc -l < table.csv)" -eq 1200002
+test "$(grep -c ',7.0000,4.0000,7.2000,FS$' table.csv)" -eq 200000
+test "$(grep -c ',7.0000,-2.0000,6.9000,$' table.csv)" -eq 399999

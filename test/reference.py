@@ -14,6 +14,7 @@ import re
 import subprocess
 from dataclasses import dataclass
 from decimal import Decimal
+from fractions import Fraction
 
 
 @dataclass
@@ -105,9 +106,9 @@ def elevation(knots, station):
     return height
 
 
-def run(pieces_xml, begin, profile_xml, arguments):
+def run(pieces_xml, begin, profile_xml, arguments, banks_xml=""):
     document = f"""<LandXML><Units><Metric linearUnit="meter"/></Units><Alignments>
-      <Alignment staStart="{begin}"><CoordGeom>{"".join(pieces_xml)}</CoordGeom>
+      <Alignment staStart="{begin}"><CoordGeom>{"".join(pieces_xml)}</CoordGeom>{banks_xml}
       <Profile><ProfAlign>{profile_xml}</ProfAlign></Profile></Alignment></Alignments></LandXML>"""
     command = [os.environ["PROGRAM"], "-", *arguments.split()]
     return subprocess.run(command, input=document, capture_output=True, text=True, timeout=60)
@@ -140,6 +141,80 @@ def check_table(rng, pieces, end):
         assert abs(math.remainder(azimuth - 90 + math.degrees(heading), 360)) < 2e-6, row
 
 
+def random_banks(rng, pieces, crown):
+    """Banks most curves. Returns the six stations, the rate and the sign of the inside's offsets."""
+    banks = []
+    for piece in pieces:
+        if piece.first == piece.last == 0 or rng.random() < 0.2:
+            continue
+        middle = round((piece.station + piece.length * rng.uniform(0.1, 0.9)) * 10_000)
+        half = rng.choice([0, rng.randint(1, 600_000)])
+        units = [middle - half, middle + half]
+        for _ in range(2):
+            units = [units[0] - rng.randint(1, 400_000), *units, units[-1] + rng.randint(1, 400_000)]
+        stations = [Fraction(n, 10_000) for n in units]
+        rate = rng.choice([crown or 20, rng.uniform(crown, 20), rng.uniform(crown, 20)])
+        if not banks or banks[-1][0][-1] <= stations[0]:
+            banks.append((stations, rate, -1 if piece.first + piece.last > 0 else 1))
+    rng.shuffle(banks)
+    return banks
+
+
+def bank_xml(rng, stations, rate):
+    tags = "BeginRunoutSta BeginRunoffSta FullSuperSta RunoffSta StartofRunoutSta EndofRunoutSta FullSuperelev"
+    numbers = [*stations, rng.choice([rate, -rate])]
+    parts = [f"<{tag}>{float(number)}</{tag}>" for tag, number in zip(tags.split(), numbers)]
+    rng.shuffle(parts)
+    return f"<Superelevation>{''.join(parts)}</Superelevation>"
+
+
+def cross_slope(banks, crown, station, offset):
+    for stations, rate, inside in banks:
+        knots = list(zip(stations, [-crown, 0, rate, rate, 0, -crown]))
+        for (a, slope_a), (b, slope_b) in zip(knots, knots[1:]):
+            if a <= station < b:
+                outside = slope_a + (slope_b - slope_a) * (station - a) / (b - a)
+                return min(-crown, -outside) if offset * inside > 0 else outside
+    return -crown
+
+
+def bank_points(banks, crown):
+    points = set()
+    for stations, rate, _ in banks:
+        points |= set(zip(stations, "NC LC FS FS LC NC".split()))
+        for level, full in (stations[1], stations[2]), (stations[4], stations[3]):
+            points.add((round(level + (full - level) * Fraction(crown) / Fraction(rate), 4), "RC"))
+    return points
+
+
+def check_pavement(rng, pieces, end):
+    """Expects the table that there is with no crown, and the banks' points and the two columns."""
+    begin = pieces[0].station
+    pieces_xml, (profile_xml, knots) = [piece.xml(rng) for piece in pieces], random_profile(rng, begin, end)
+    crown, width = rng.choice([0, 2.5, rng.uniform(0, 20)]), rng.randint(1, 50_000) / 100
+    banks = random_banks(rng, pieces, crown)
+    banks_xml = "".join(bank_xml(rng, stations, rate) for stations, rate, _ in banks)
+    arguments = f"-s {rng.randint(50, 300) / 10} -o {-width} -o 0 -o {width}"
+    plain = run(pieces_xml, begin, profile_xml, arguments, banks_xml)
+    done = run(pieces_xml, begin, profile_xml, f"{arguments} --crown {crown}", banks_xml)
+    assert (plain.returncode, done.returncode, done.stderr) == (0, 0, ""), done.stderr
+    plain_rows, rows = (list(csv.reader(table.stdout.splitlines()))[1:] for table in (plain, done))
+
+    names = {Fraction(row[0]): row[6].split() for row in plain_rows}
+    points = bank_points(banks, crown)
+    stations = sorted({*names, *(station for station, _ in points if min(names) <= station <= max(names))})
+    assert [(Fraction(row[0]), float(row[1])) for row in rows] == [(s, o) for s in stations for o in (-width, 0, width)]
+    assert [row[:6] for row in rows if Fraction(row[0]) in names] == [row[:6] for row in plain_rows]
+
+    for row in rows:
+        station, offset = Fraction(row[0]), float(row[1])
+        slope = cross_slope(banks, crown, station, offset)
+        assert row[6] == "" if offset == 0 else abs(float(row[6]) - slope) < 0.000051, row
+        assert abs(float(row[7]) - elevation(knots, float(station)) - slope * abs(offset) / 100) < 0.000051, row
+        added = [name for name in ("NC", "LC", "RC", "FS") if (station, name) in points]
+        assert row[8].split() == names.get(station, []) + added, row
+
+
 def check_rejection(rng, pieces, end):
     """Moves and turns the last piece, and expects just those two mismatches."""
     gap, degrees = rng.uniform(0.006, 2), rng.uniform(0.011, 179)
@@ -159,6 +234,7 @@ for seed in range(200):
     pieces, end = random_plan(rng)
     try:
         check_table(rng, pieces, end)
+        check_pavement(rng, pieces, end)
         check_rejection(rng, pieces, end)
     except AssertionError:
         print(f"the road from seed {seed} failed")
