@@ -41,6 +41,7 @@ pub data Alignment {
 pub spec fn Alignment.fits(self, tolerances: Tolerances) -> Bool {
   @centerline.is_smooth(tolerances)
     and (if @profile is some(profile) { profile.is_smooth(tolerances) } else { true })
+    and (if @pavement is some(pavement) { pavement.is_smooth(tolerances) } else { true })
     and @has_stated_start(tolerances)
     and @has_stated_length(tolerances)
 }
@@ -60,10 +61,11 @@ spec fn Alignment.has_stated_length(self, tolerances: Tolerances) -> Bool {
     and is_within((total - stated).abs(), (tolerances.gap * 10.0).round_to(6))
 }
 
-// `found` has each mismatch of the plan and the profile, with its station and size.
+// `found` has each mismatch of the plan, the profile and the banks, with its station and size.
 pub spec fn Alignment.is_listed_in(self, found: [Mismatch], tolerances: Tolerances) -> Bool {
   @centerline.is_listed_in(found, tolerances)
-    and if @profile is some(profile) { profile.is_listed_in(found, tolerances) } else { true }
+    and (if @profile is some(profile) { profile.is_listed_in(found, tolerances) } else { true })
+    and if @pavement is some(pavement) { pavement.is_listed_in(found, tolerances) } else { true }
 }
 
 pub fn Alignment.mismatches(self, tolerances: Tolerances) -> List<Mismatch> {

@@ -1,6 +1,6 @@
 // A road seen in cross section: it has its crown, except where a curve is banked.
 import ./bank { Bank, Crown, Side }
-import ./mismatch { Mismatch, Tolerances, check }
+import ./mismatch { Mismatch, Tolerances, check, is_listed, is_within }
 import ./stations { Landmark, Station }
 
 pub type Pavement {
@@ -9,6 +9,9 @@ pub type Pavement {
   pub readonly blank_lines: List<Int>,  // The line of each Superelevation that has no values
   furthest_ends: List<Station>,         // For each bank, how far it or any before it reaches
 }
+  claim every i in 0..@banks.size {
+    every j in i + 1..@banks.size { @banks[i].start() <= @banks[j].start() }
+  }
 
 pub fn Pavement.new(crown: Crown, banks: [Bank], blank_lines: [Int]) -> Pavement {
   sorted = banks.sorted_by(bank => bank.start())
@@ -34,10 +37,42 @@ pub fn Pavement.bank_at(self, station: Station) -> Bank? {
   @banks[try @banks[..begun].find_last_where(bank => bank.covers(station))]
 }
 
+// No two banks overlap by more than the gap tolerance, whether or not they're neighbors.
+pub spec fn Pavement.is_smooth(self, tolerances: Tolerances) -> Bool {
+  every i in 0..@banks.size {
+    every j in i + 1..@banks.size { is_within(overlap(@banks[i], @banks[j]), tolerances.gap) }
+  }
+}
+
+pub spec fn Pavement.is_listed_in(self, found: [Mismatch], tolerances: Tolerances) -> Bool {
+  every i in 0..@banks.size {
+    every j in i + 1..@banks.size { overlap_is_listed(found, @banks[i], @banks[j], tolerances) }
+  }
+}
+
+spec fn overlap_is_listed(
+  found: [Mismatch],
+  earlier: Bank,
+  later: Bank,
+  tolerances: Tolerances,
+) -> Bool {
+  is_listed(found, :bank_overlap, F64(later.start()), overlap(earlier, later), tolerances.gap)
+}
+
 pub fn Pavement.mismatches(self, tolerances: Tolerances) -> List<Mismatch> {
+  claim result.is_empty() == @is_smooth(tolerances)
+  claim @is_listed_in(result, tolerances)
+
   var found = List<Mismatch>()
   for i, earlier in @banks {
     for j in i + 1..@banks.size {
+      invariant every a in 0..i {
+        every b in a + 1..@banks.size { overlap_is_listed(found, @banks[a], @banks[b], tolerances) }
+      }
+
+      invariant every b in i + 1..j { overlap_is_listed(found, earlier, @banks[b], tolerances) }
+      invariant if @is_smooth(tolerances) { found.is_empty() }
+
       later = @banks[j]
       if later.start() >= earlier.end() { break }
       found.append(
