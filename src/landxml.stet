@@ -107,7 +107,20 @@ fn read_alignment(
   // A part that shapes the road, but isn't applied, is named for a warning.
   claim if succeeds {
     every part in element.children {
-      if part.name is "Superelevation" | "Cant" | "CrossSects" { result.unapplied.has(part.name) }
+      if part.name is "Cant" | "CrossSects" or (part.name == "Superelevation" and crown is none) {
+        result.unapplied.has(part.name)
+      }
+    }
+  }
+
+  // There's a pavement just when there's a crown, and it has this alignment's Superelevations.
+  claim if succeeds {
+    if crown is some(percent) {
+      superelevation.read_pavement(element, result.centerline, percent) returns read_pavement
+        and result.pavement is some(pavement)
+        and identical(pavement, read_pavement)
+    } else {
+      result.pavement is none
     }
   }
 

@@ -13,10 +13,22 @@ pub type Pavement {
     every j in i + 1..@banks.size { @banks[i].start() <= @banks[j].start() }
   }
 
+  claim are_furthest_ends(@furthest_ends, @banks)
+
+spec fn are_furthest_ends(ends: [Station], banks: [Bank]) -> Bool {
+  ends.size == banks.size and every j in 0..banks.size {
+    every i in 0..=j { banks[i].end() <= ends[j] }
+  }
+}
+
 pub fn Pavement.new(crown: Crown, banks: [Bank], blank_lines: [Int]) -> Pavement {
+  claim is_permutation(result.banks, banks)
+
   sorted = banks.sorted_by(bank => bank.start())
   var furthest_ends = List<Station>()
-  for bank in sorted {
+  for at, bank in sorted {
+    invariant are_furthest_ends(furthest_ends, sorted[..at])
+
     furthest_ends.push(max(bank.end(), furthest_ends.last() else bank.end()))
   }
 
@@ -30,6 +42,15 @@ pub fn Pavement.slope_at(self, station: Station, side: Side) -> F64 {
 
 // Where banks overlap, the one that began last governs.
 pub fn Pavement.bank_at(self, station: Station) -> Bank? {
+  claim if result is some(bank) {
+    bank.covers(station) and any other in @banks { identical(other, bank) }
+  }
+
+  // A bank only gives way to one that began no earlier.
+  claim every other in @banks {
+    if other.covers(station) { result is some(bank) and bank.start() >= other.start() }
+  }
+
   begun = @banks.partition_point(bank => bank.start() <= station)
 
   // Without this, each station between two banks would search back to the start of the road.
@@ -97,21 +118,36 @@ pub fn Pavement.landmarks(self) -> List<Landmark> {
   marks.map(((station, mark)) => Landmark { station, label: mark.label })
 }
 
+// Each Superelevation governs at least where it begins, or else has a warning.
+pub spec fn Pavement.is_applied_or_warned_of(self, warnings: [Text]) -> Bool {
+  (every line in @blank_lines { warnings.has(blank_warning(line)) }) and every bank in @banks {
+    (@bank_at(bank.start()) is some(governing) and identical(governing, bank))
+      or warnings.has(tie_warning(bank.start()))
+  }
+}
+
 pub fn Pavement.warnings(self) -> List<Text> {
+  claim @is_applied_or_warned_of(result)
+
   var warnings = @blank_lines.map(blank_warning)
 
   // A gap tolerance that's as long as a bank lets another hide it altogether.
   for i in 1..@banks.size {
+    invariant every line in @blank_lines { warnings.has(blank_warning(line)) }
+    invariant every j in 1..i {
+      if @banks[j - 1].start() == @banks[j].start() { warnings.has(tie_warning(@banks[j].start())) }
+    }
+
     if @banks[i - 1].start() == @banks[i].start() { warnings.push(tie_warning(@banks[i].start())) }
   }
 
   warnings
 }
 
-pub fn tie_warning(station: Station) -> Text {
+fn tie_warning(station: Station) -> Text {
   "station {station}: more than one <Superelevation> begins here, and the last in the file governs"
 }
 
-pub fn blank_warning(line: Int) -> Text {
+fn blank_warning(line: Int) -> Text {
   "line {line}: <Superelevation> has no stations and no rate, so it leaves the crown as it is"
 }

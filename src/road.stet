@@ -135,6 +135,7 @@ pub fn Road.warnings(self) -> List<Text> {
   claim every name in @alignment.unapplied { result.has(@unapplied_warning(name)) }
 
   claim every profile in @alignment.non_designs { result.has(profile.warning()) }
+  claim if @alignment.pavement is some(pavement) { pavement.is_applied_or_warned_of(result) }
 
   // If any station on the road has no elevation, the user is told.
   claim every station: Station {

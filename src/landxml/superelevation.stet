@@ -17,8 +17,27 @@ const value_names: List<Str> = [
 ]
 
 pub fn read_pavement(alignment: Element, centerline: Centerline, crown: Crown) -> Pavement {
+  claim if succeeds { result.crown == crown }
+
+  // No Superelevation is skipped.
+  claim if succeeds {
+    every part in alignment.children {
+      is_kept(part, result.banks, result.blank_lines, centerline, crown)
+    }
+  }
+
+  // Nor is any made up.
+  claim if succeeds {
+    result.banks.size + result.blank_lines.size
+      == alignment.children.count(part => part.name == "Superelevation")
+  }
+
   var banks = List<Bank>(), blank_lines = List<Int>()
-  for part in alignment.children {
+  for at, part in alignment.children {
+    invariant every earlier in alignment.children[..at] {
+      is_kept(earlier, banks, blank_lines, centerline, crown)
+    }
+
     if part.name != "Superelevation" { continue }
     match read_bank(part, centerline, crown) {
       some(bank) => banks.push(bank)
@@ -29,8 +48,31 @@ pub fn read_pavement(alignment: Element, centerline: Centerline, crown: Crown) -
   Pavement(crown, banks, blank_lines)
 }
 
+// A Superelevation has become a bank, or else it's listed for a warning.
+spec fn is_kept(
+  part: Element,
+  banks: [Bank],
+  blank_lines: [Int],
+  centerline: Centerline,
+  crown: Crown,
+) -> Bool {
+  part.name != "Superelevation"
+    or (read_bank(part, centerline, crown) returns found and match found {
+      some(bank) => any kept in banks { identical(kept, bank) }
+      none => blank_lines.has(part.line)
+    })
+}
+
 // Returns none if the element has none of the seven values.
 fn read_bank(element: Element, centerline: Centerline, crown: Crown) -> Bank? {
+  claim if succeeds {
+    if result is some(bank) {
+      has_values_of(bank, element) and bank.rate >= crown
+    } else {
+      every child in element.children { child.name is "Feature" | "AdverseSE" }
+    }
+  }
+
   refuse_unsupported(element)
   if not element.children.any(child => value_names.has(child.name)) { return none }
 
@@ -54,6 +96,21 @@ fn read_bank(element: Element, centerline: Centerline, crown: Crown) -> Bank? {
   rate = read_rate(element, crown)
   inside = find_inside(element, centerline, entry.full, exit.full)
   Bank { entry, exit, rate, inside }
+}
+
+spec fn has_values_of(bank: Bank, element: Element) -> Bool {
+  states_station(element, "BeginRunoutSta", bank.entry.normal)
+    and states_station(element, "BeginRunoffSta", bank.entry.level)
+    and states_station(element, "FullSuperSta", bank.entry.full)
+    and states_station(element, "RunoffSta", bank.exit.full)
+    and states_station(element, "StartofRunoutSta", bank.exit.level)
+    and states_station(element, "EndofRunoutSta", bank.exit.normal)
+    and child_number(element, "FullSuperelev") returns rate
+    and bank.rate == rate.abs()
+}
+
+spec fn states_station(element: Element, name: Str, station: Station) -> Bool {
+  child_number(element, name) returns stated and station == nearest_station(stated)
 }
 
 fn refuse_unsupported(element: Element) {
