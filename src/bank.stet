@@ -32,11 +32,17 @@ pub fn Bank.covers(self, station: Station) -> Bool { @start() <= station <= @end
 pub fn Bank.slope_at(self, station: Station, side: Side, crown: Crown) -> F64 {
   require @covers(station)
 
+  claim result.abs() <= max(crown, @rate)
+
   outside = @outside_slope(station, crown)
   if side == @inside { -max(crown, outside) } else { outside }
 }
 
 fn Bank.outside_slope(self, station: Station, crown: Crown) -> F64 {
+  require @covers(station)
+
+  claim -crown <= result <= @rate
+
   if station < @entry.level {
     -crown * progress(@entry.level, @entry.normal, station)
   } else if station < @entry.full {
@@ -52,6 +58,10 @@ fn Bank.outside_slope(self, station: Station, crown: Crown) -> F64 {
 
 // This changes steadily from 0 at `from` to 1 at `to`.
 fn progress(from: Station, to: Station, station: Station) -> F64 {
+  require from != to, min(from, to) <= station <= max(from, to)
+
+  claim 0.0 <= result <= 1.0
+
   F64((station.units - from.units).abs()) / F64((to.units - from.units).abs())
 }
 

@@ -25,7 +25,8 @@ pub fn read(bytes: [u8], choice: Choice) -> Alignment {
     xml.parse(bytes, unwanted: ["Surfaces"]) returns root
       and any element in grandchildren(root, "Alignments", "Alignment") {
         is_chosen(element, grandchildren(root, "Alignments", "Alignment"), choice.alignment)
-          and read_alignment(root, element, choice.profile, choice.crown) returns alignment
+          and read_alignment(root, element, choice.profile) returns plain
+          and with_pavement(plain, element, choice.crown) returns alignment
           and identical(result, alignment)
       }
   }
@@ -38,15 +39,10 @@ pub fn read(bytes: [u8], choice: Choice) -> Alignment {
 
   element = choose(grandchildren(root, "Alignments", "Alignment"), choice.alignment, "alignment")
     else fail root.error("has no <Alignment>")
-  read_alignment(root, element, choice.profile, choice.crown)
+  with_pavement(read_alignment(root, element, choice.profile), element, choice.crown)
 }
 
-fn read_alignment(
-  root: Element,
-  element: Element,
-  profile_name: Text?,
-  crown: Crown?,
-) -> Alignment {
+fn read_alignment(root: Element, element: Element, profile_name: Text?) -> Alignment {
   // No geometry stands where it wouldn't be read.
   claim if succeeds {
     every part in element.children { is_known_part(part) }
@@ -107,20 +103,7 @@ fn read_alignment(
   // A part that shapes the road, but isn't applied, is named for a warning.
   claim if succeeds {
     every part in element.children {
-      if part.name is "Cant" | "CrossSects" or (part.name == "Superelevation" and crown is none) {
-        result.unapplied.has(part.name)
-      }
-    }
-  }
-
-  // There's a pavement just when there's a crown, and it has this alignment's Superelevations.
-  claim if succeeds {
-    if crown is some(percent) {
-      superelevation.read_pavement(element, result.centerline, percent) returns read_pavement
-        and result.pavement is some(pavement)
-        and identical(pavement, read_pavement)
-    } else {
-      result.pavement is none
+      if part.name is "Superelevation" | "Cant" | "CrossSects" { result.unapplied.has(part.name) }
     }
   }
 
@@ -134,7 +117,7 @@ fn read_alignment(
   profile = choose(candidate_profiles(element, profile_name), profile_name, "profile")
   geometry = only_child(element, "CoordGeom")
   stated_start = values.number(element, "staStart")
-  var alignment = Alignment {
+  Alignment {
     unit: read_unit(root),
     stated_start,
     stated_length: values.optional_number(element, "length"),
@@ -145,6 +128,27 @@ fn read_alignment(
     unapplied: beside_centerline
       .filter(name => element.children.any(child => child.name == name))
       .map(name => copy name),
+  }
+}
+
+fn with_pavement(take alignment: Alignment, element: Element, crown: Crown?) -> Alignment {
+  // A crown changes nothing else that was read.
+  claim if succeeds {
+    identical(result, Alignment {
+      ..old alignment,
+      pavement: result.pavement,
+      unapplied: result.unapplied,
+    })
+  }
+
+  claim if crown is none { succeeds and identical(result, old alignment) }
+
+  // The pavement has this alignment's Superelevations, and the other parts keep their warnings.
+  claim if succeeds and crown is some(percent) {
+    superelevation.read_pavement(element, result.centerline, percent) returns read_pavement
+      and result.pavement is some(pavement)
+      and identical(pavement, read_pavement)
+      and result.unapplied == (old alignment).unapplied.filter(name => name != "Superelevation")
   }
 
   if crown is some(percent) {

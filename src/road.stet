@@ -73,14 +73,66 @@ pub fn Road.stake(self, station: Station, offset: Offset) -> Stake {
 
 // There's none on the centerline, which is on neither side.
 pub fn Road.cross_slope(self, station: Station, offset: Offset) -> F64? {
+  claim (result is none) == (offset == 0 or @alignment.pavement is none)
+
+  // No slope is steeper than the greater of the crown and its own curve's rate.
+  claim if result is some(slope) and @alignment.pavement is some(pavement) {
+    if pavement.bank_at(station) is some(bank) {
+      slope.abs() <= max(pavement.crown, bank.rate)
+    } else {
+      slope == -pavement.crown
+    }
+  }
+
   if offset == 0 { return none }
   @alignment.pavement?.slope_at(station, if offset < 0 { :left } else { :right })
 }
 
 pub fn Road.pavement_elevation(self, station: Station, offset: Offset) -> F64? {
+  claim (result is none) == (@elevation_at(station) is none)
+
   center = try @elevation_at(station)
   slope = @cross_slope(station, offset) else return center
-  center + slope / 100.0 * F64(offset).abs()
+  along_slope(center, slope, offset)
+}
+
+fn along_slope(center: F64, slope: F64, offset: Offset) -> F64 {
+  center + slope / 100.0 * F64(offset.abs())
+}
+
+proof fn steeper_rises_more(center: F64, lower: F64, higher: F64, offset: Offset) {
+  require -20.0 <= lower <= higher <= 20.0
+
+  claim not (along_slope(center, higher, -offset) < along_slope(center, lower, offset))
+
+  prove lower / 100.0 * F64(offset.abs()) <= higher / 100.0 * F64(offset.abs())
+}
+
+// A curve that leaned outward would throw traffic off it.
+pub proof fn outside_is_never_lower(road: Road, station: Station, inward: Offset) {
+  claim if road.alignment.pavement?.bank_at(station) is some(bank)
+      and (inward > 0) == (bank.inside is :right)
+      and road.pavement_elevation(station, inward) is some(inside)
+      and road.pavement_elevation(station, -inward) is some(outside) {
+    not (outside < inside)
+  }
+
+  if road.alignment.pavement?.bank_at(station) is some(bank)
+      and (inward > 0) == (bank.inside is :right)
+      and road.elevation_at(station) is some(center)
+      and road.cross_slope(station, inward) is some(inside)
+      and road.cross_slope(station, -inward) is some(outside) {
+    steeper_rises_more(center, inside, outside, inward)
+  }
+}
+
+// Two roads that only differ in their pavement have the same stakes.
+pub proof fn crown_moves_no_stake(plain: Road, crowned: Road, station: Station, offset: Offset) {
+  require identical(plain.alignment.centerline, crowned.alignment.centerline),
+    identical(plain.alignment.profile, crowned.alignment.profile),
+    identical(plain.tolerances, crowned.tolerances)
+
+  claim identical(plain.stake(station, offset), crowned.stake(station, offset))
 }
 
 // A profile's ends seldom match the centerline's exactly, so it reaches as much further as the gap
