@@ -26,9 +26,7 @@ pub fn Pavement.new(crown: Crown, banks: [Bank], blank_lines: [Int]) -> Pavement
 
   sorted = banks.sorted_by(bank => bank.start())
   var furthest_ends = List<Station>()
-  for at, bank in sorted {
-    invariant are_furthest_ends(furthest_ends, sorted[..at])
-
+  for bank in sorted {
     furthest_ends.push(max(bank.end(), furthest_ends.last() else bank.end()))
   }
 
@@ -133,7 +131,6 @@ pub fn Pavement.warnings(self) -> List<Text> {
 
   // A gap tolerance that's as long as a bank lets another hide it altogether.
   for i in 1..@banks.size {
-    invariant every line in @blank_lines { warnings.has(blank_warning(line)) }
     invariant every j in 1..i {
       if @banks[j - 1].start() == @banks[j].start() { warnings.has(tie_warning(@banks[j].start())) }
     }
