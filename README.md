@@ -23,6 +23,7 @@ a millimeter lets any change of grade pass.
 |-|-|-|
 | `-s`, `--spacing` | 20 | Stake every station that's a multiple of this. |
 | `-o`, `--offset` | 0 | Stake this far right of the centerline, or left if negative. Repeat it for more, and include 0 to keep the centerline. |
+| `--crown` | none | How many percent the unbanked road falls to each side, from 0 to 20. It adds the pavement's elevations. |
 | `--alignment` | the only one | Which to use, by name, if there are several. |
 | `--profile` | the only design | Which to use, by name, whether or not it's a design. |
 | `--gap-tolerance` | 0.005 | How far pieces may miss each other. |
@@ -34,8 +35,9 @@ Lengths are in the file's own unit, and `-` reads standard input. The exit code 
 if the table can't be written, as on a full disk, and 141 if a pipe's reader has gone.
 
 ## The table
-The azimuth is in decimal degrees, clockwise from grid north. **The elevation is the centerline's
-at every offset:** no cross slope is applied. These points are staked at any spacing:
+The azimuth is in decimal degrees, clockwise from grid north. **Without `--crown`, the elevation is
+the centerline's at every offset:** no cross slope is applied. These points are staked at any
+spacing:
 
 | Point | Where |
 |-|-|
@@ -44,6 +46,42 @@ at every offset:** no cross slope is applied. These points are staked at any spa
 | TS, SC, CS, ST | Line to spiral, spiral to arc, arc to spiral, and spiral to line |
 | POT, SS, PCC, PRC | Two lines, two spirals, two arcs that turn the same way, and two that don't |
 | PVC, PVT, PVI | The start and end of a vertical curve, and a vertex with no curve |
+| NC, LC, RC, FS | With `--crown`, where a bank's outside falls by the crown, is level, rises by the crown, and is fully banked. They follow any other names, in this order, once each |
+
+## The pavement
+`--crown` adds two columns before `point`:
+- `cross_slope_pct` is the slope outward from the centerline on the stake's side, negative if it
+  falls. It's empty at offset 0.
+- `pavement_elevation_m`, named for the unit, is the centerline's elevation plus that slope over the
+  stake's distance. It's empty wherever the centerline's is.
+
+**There's one slope on each side, however far out, and no shoulders. A curve with no
+`Superelevation` keeps the crown.**
+
+Each `Superelevation` banks the road about its centerline, and may run past the road's ends. Its
+rate is `FullSuperelev`, in percent, ignoring the sign. The outside's slope changes steadily between
+its six stations:
+
+| Station | Outside slope | Point |
+|-|-|-|
+| `BeginRunoutSta` | -crown | NC |
+| `BeginRunoffSta` | 0 | LC |
+| `FullSuperSta` | +rate | FS |
+| `RunoffSta` | +rate | FS |
+| `StartofRunoutSta` | 0 | LC |
+| `EndofRunoutSta` | -crown | NC |
+
+The inside falls by the crown, or by as much as the outside rises, whichever is more. It's the side
+toward which the piece midway between the two FS turns. Two banks that overlap by more than the gap
+tolerance are a mismatch. Within it, the later governs from its start.
+
+A `Superelevation` with none of the seven values leaves the crown, with a warning. Its `staStart`,
+`staEnd` and notes are ignored. It's refused, with its line and the cause, if:
+- some of the values are missing, or one is repeated or isn't a number;
+- its stations don't rise in that order, though the two FS may be equal;
+- its rate is 0, below the crown or above 20;
+- the station midway between the two FS is on a line or off the road;
+- it has an `AdverseSE` other than `non-adverse`, an unknown element or stray text.
 
 ## Which profile is staked
 A `ProfAlign`'s state is its own `state`, or if that's missing or empty, that of the `Profile`
@@ -57,12 +95,13 @@ you name is used and checked like any other, with a warning of its state if it i
 
 ## What's read, and what's left out
 - **Read:** `Line`, `Curve` and clothoid `Spiral`, with coordinates or a `pntRef`; `PVI`,
-  `ParaCurve` and `UnsymParaCurve`; meters, feet and US survey feet; UTF-8, UTF-16 and Latin-1.
+  `ParaCurve` and `UnsymParaCurve`; `Superelevation`, with `--crown`; meters, feet and US survey
+  feet; UTF-8, UTF-16 and Latin-1.
 - **Refused, with the line in the file:** `IrregularLine`, `Chain`, other kinds of spiral, a spiral
   that turns 180 degrees or more, a curve of type `chord`, a piece with no length, `CircCurve`,
   `StaEquation`, any unknown element or stray text in the alignment, a `Feature` that holds more
   than notes, other units, and a `DOCTYPE`.
-- **Not applied, with a warning:** `Superelevation`, `Cant` and `CrossSects`.
+- **Not applied, with a warning:** `Cant` and `CrossSects`, and without `--crown`, `Superelevation`.
 - **Ignored:** `Feature`, ground profiles (`ProfSurf`), the elevations of plan points, and what
   only repeats the geometry: `AlignPIs`, the alignment's own `Start`, a curve's `PI`, and attributes
   such as `dir`, `delta` and `chord`. So are other alignments, surfaces and the like. The rest of
@@ -74,26 +113,37 @@ They're about runs that finish: they don't rule out a crash.
 
 Proved:
 - **It's your road.** The table is of the file that you named, the alignment and profile that you
-  chose, and your spacing and offsets. Its unit is the one that the file states, if it states one.
+  chose, and your spacing, offsets and crown. Its unit is the one that the file states, if any.
 - **It fits.** A table is printed only if each joint's gap, turn and jump in stations, each piece's
   miss of its own End, and each grade break and overlap of vertical curves, as measured, is within
-  your tolerances. So is the alignment's stated start. Its stated length matches the stations within
-  the gap tolerance for each piece, up to ten, and the pieces' own lengths within ten. Every road
-  that's read, and fits like that, gets a table. Sizes are judged to six places, which only matters
-  within a millionth of a tolerance. A gap is measured from the piece's stated End as well, and a
-  vertical curve only counts if it reaches 0.0001 to each side.
+  your tolerances. So is the alignment's stated start, and with `--crown`, the measured overlap of
+  any two banks. The alignment's stated length matches the stations within the gap tolerance for
+  each piece, up to ten, and the pieces' own lengths within ten. Every road that's read, and fits
+  like that, gets a table. Sizes are judged to six places, which only matters within a millionth of
+  a tolerance. A gap is measured from the piece's stated End as well, and a vertical curve only
+  counts if it reaches 0.0001 to each side.
 - **The length adds up.** If the alignment states a length, you only get a table if its pieces
   add up to that within ten gap tolerances, plus 0.00001 for rounding, however many there are.
 - **A rejected file prints no part of a table.** A road that doesn't fit gets a message for each
-  mismatch of its pieces and its profile, made from that one's station and measured size.
+  mismatch of its pieces, its profile and its banks, made from that one's station and measured size.
 - **No geometry is skipped.** An accepted alignment has one `CoordGeom`. Each element in it is one
   that's listed above as read, not applied or ignored, and stands where that kind belongs. The proof
   doesn't look inside what's ignored or not applied, or a profile that you didn't choose. Each
   `Line`, `Curve` and `Spiral` becomes one piece, in order, with its own kind, Start, End, stated
   station and stated length. Each point of the chosen profile becomes one vertex, in order, with its
   own station and elevation.
-- **The spacing moves no stake.** The coordinates printed for a station and offset don't depend on
-  it.
+- **The spacing moves no stake.** The coordinates, slope and elevations printed for a station and
+  offset don't depend on it, or on your other offsets.
+- **Nor does `--crown`.** It changes no stake's coordinates, azimuth or centerline elevation. A stake
+  has a pavement elevation just where it has a centerline elevation.
+- **No bank leans outward, or is too steep.** Where a bank governs, its outside is never lower than
+  its inside at the same distance, and no slope is steeper than the greater of the crown and its
+  rate, before rounding to print. Where there's no bank, each side falls by the crown. Finding which
+  side is the inside is only tested.
+- **No `Superelevation` is skipped.** With `--crown`, each one in an accepted alignment becomes a
+  bank with its own six stations and rate, unless it has none of them and gets a warning. A bank
+  governs each of its stations, except where one that began no earlier does. You're warned if it
+  doesn't even govern at its own start.
 - **No station is missed.** After one header, the table has both ends of the road and every multiple
   of the spacing between them, once each and in order, with a row for each offset, and no station
   off the road. The ends are the design's, to the last printed place.
@@ -102,14 +152,15 @@ Proved:
 - **An old profile isn't staked as the design.** No elevation comes from a profile that isn't a
   design, unless you named it. A table only goes without a profile if the alignment has no design.
 - **You're warned,** before the table, if a station on the road has no elevation, and of each of
-  `Superelevation`, `Cant` and `CrossSects` that the alignment has. You're also warned of each
-  profile that's passed over, and of one that you named if it isn't a design.
+  `Superelevation`, `Cant` and `CrossSects` that the alignment has and that isn't applied. You're
+  also warned of each profile that's passed over, and of one that you named if it isn't a design.
 
 Only tested:
-- The geometry itself: coordinates, the side of an offset, directions, elevations, and the
-  measuring of a mismatch. On 200 random roads, these match an independent model to the last
-  printed place or two. Clothoids, which are integrated by Gauss-Legendre quadrature, also match the
-  published Fresnel integrals.
+- The geometry itself: coordinates, the side of an offset, directions, elevations, the pavement's
+  slopes and elevations, and the measuring of a mismatch. On 200 random roads, these match an
+  independent model to the last printed place or two, though an overlap of banks is only tried on
+  examples. Clothoids, which are integrated by Gauss-Legendre quadrature, also match the published
+  Fresnel integrals.
 - Reading the XML, which is also tried on generated documents, and reading its numbers and points.
   That includes a piece's direction, radius and side, and the length of a vertical curve.
 - That geometry is refused inside a `Feature`, a curve's `PI` or the alignment's `Start`, and where
