@@ -365,6 +365,21 @@ test "small jumps in the stations can't make up for a missing length" with scena
   })
 }
 
+// Each jump is one tolerance, and the stations miss the length by just what six pieces allow.
+test "the pieces' own lengths are added up on a short road too" with scenarios {
+  arguments = each("-", "- --crown 2")
+  var input = road_of_lines(6, 60.055)
+  for i in 1..=5 {
+    start = "<Start>{10 * i} 0"
+    input = input.replace("<Line>{start}", "<Line staStart='{10.005 * F64(i)}'>{start}")
+  }
+
+  with_tool(() => {
+    expect run_command(arguments, input: input) == wrong_length("60.0250", "0.055", "0.05")
+    expect run_command("-", input: input.replace("60.055", "60.05")).exit_code == 0
+  })
+}
+
 const old_road =
   "<ProfAlign name='OldRoad' state='existing'><PVI>0 49</PVI><PVI>100 50</PVI></ProfAlign>"
 
