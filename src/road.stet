@@ -224,6 +224,9 @@ pub fn Road.warnings(self) -> List<Text> {
 }
 
 fn Road.unapplied_warning(self, name: Str) -> Text {
+  // The warning names the part, and says that it isn't applied.
+  claim result.starts_with("<{name}> isn't applied, so ")
+
   if @alignment.pavement is not none {
     "<{name}> isn't applied, so the pavement's elevations don't allow for it"
   } else if name == "Superelevation" {
