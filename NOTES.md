@@ -1,5 +1,11 @@
 # Notes
 
+## Open question
+- Should `--curve-spacing` replace `--spacing` on a curve? Its ticket can be read that way, but it
+  doesn't name rule 5, so a curve keeps the multiples of `--spacing` too. That only shows if the
+  curve spacing doesn't divide the spacing: at 20 and 15, an arc from 33 to 62 is staked at 33, 40,
+  45, 60 and 62. To drop the 40, rule 5 would have to change.
+
 ## Rules that must always hold
 1. I never get a table for a road whose pieces miss each other, or differ in direction, by more
    than my tolerances. I'm told the station and size of each mismatch. A road that joins within
@@ -19,6 +25,8 @@
 10. The outside of a banked curve is never lower than its inside at the same distance, and no slope
     is steeper than the greater of the crown and that curve's rate.
 11. No `Superelevation` is silently skipped: each is applied, warned of or refused.
+12. On a curve, neighboring stations are never further apart than my curve spacing.
+13. The curve spacing changes nothing in the row for a station and offset.
 
 ## Other rules
 - Directions come from coordinates: a line's Start and End, an arc's Start and Center, and a
@@ -55,6 +63,8 @@
 - All mismatches are listed, by station. Of other faults, only the first is reported.
 - Stations, spacings and offsets have four decimal places. A named point is staked at its station
   as rounded to those, and a joint's station belongs to the piece that starts there.
+- For `--curve-spacing`, a curve's ends are its joints' stations as rounded, so it includes a
+  tolerated jump after it. Any finite radius makes a curve, however large it is.
 - An offset is measured square to the centerline, even if it reaches past the center of a curve.
 - The crown and a `Superelevation`'s rate aren't rounded, however many places they have.
 - With a crown of 0, each RC is at its LC. An RC is staked at its station as rounded, with that
