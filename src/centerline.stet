@@ -1,7 +1,7 @@
 // A road seen from above: a chain of pieces, each at its station.
 import ./mismatch { Mismatch, Tolerances, check, is_listed, is_within }
 import ./plan { Piece, Point, Pose, Shape, angle_between }
-import ./stations { Landmark, Measure, Station, nearest_station }
+import ./stations { Landmark, Measure, Station, Stretch, nearest_station }
 
 // `stated_end` is where the file says that the piece ends, which may not be where it leads.
 pub data Segment { piece: Piece, start_station: Measure, end_station: Measure, stated_end: Point }
@@ -126,6 +126,22 @@ fn joint_mismatches(before: Segment, after: Segment, tolerances: Tolerances) -> 
       tolerances.angle,
     )
     + check(:station_jump, station, (after.start_station - station).abs(), tolerances.gap)
+}
+
+// Returns a stretch for each piece that's curved, in order.
+pub fn Centerline.curves(self) -> List<Stretch> {
+  var curves = List<Stretch>()
+  for i, segment in @segments {
+    if segment.piece.shape.is_curved() { curves.push(@stretch(i)) }
+  }
+
+  curves
+}
+
+// A piece reaches to where the next one starts, even if the stations jump there.
+fn Centerline.stretch(self, index: Size) -> Stretch {
+  end = @segments.get(index + 1)?.start_station else @end_station()
+  Stretch { start: nearest_station(@segments[index].start_station), end: nearest_station(end) }
 }
 
 // Returns a landmark for each joint.

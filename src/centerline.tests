@@ -90,3 +90,20 @@ test "a smooth chain is accepted, and each joint is named" {
   expect landmarks.map(landmark => landmark.label).join(" ") == "POT PC PCC PRC CS SS SC PT TS ST"
   for i, landmark in landmarks { expect F64(landmark.station) == 1100.0 + 100.0 * F64(i) }
 }
+
+fn curve_ends(centerline: Centerline) -> List<(Station, Station)> {
+  centerline.curves().map(curve => (curve.start, curve.end))
+}
+
+test "each arc and spiral is a curve, however slight, unless it's straight at both ends" {
+  expect curve_ends(chain([:line, :clothoid(0.0, 0.0), :clothoid(-0.0, -0.0)])) == []
+  expect curve_ends(chain([:arc(-1e-9), :line, :clothoid(0.0, 1e-300), :clothoid(-0.002, 0.0)]))
+    == [(1000, 1100), (1200, 1300), (1300, 1400)]
+}
+
+test "a curve ends where the next piece starts, even if the stations jump" {
+  (next_start, end) = each((100.004, Station(100.004)), (99.996, 99.996), (100.00004, 100))
+  arc = segment_from(pose(0.0, 0.0, 0.0), 0.0, :arc(0.002))
+  centerline = Centerline { segments: [arc, segment_from(arc.piece.end(), next_start, :line)] }
+  expect curve_ends(centerline) == [(0, end)]
+}

@@ -35,6 +35,14 @@ pub fn Pose.beside(self, offset: F64) -> Point {
 
 pub type Shape = line | arc(curvature: F64) | clothoid(start_curvature: F64, end_curvature: F64)
 
+pub fn Shape.is_curved(self) -> Bool {
+  match self {
+    :line => false
+    :arc(_) => true
+    :clothoid(first, last) => first != 0.0 or last != 0.0
+  }
+}
+
 pub data Piece { start: Pose, length: F64, shape: Shape }
 
 // Every pose is worked out from the piece's start, and never from an earlier stake, so that no

@@ -35,6 +35,9 @@ pub proof fn floats_keep_order(lower: Station, higher: Station) {
 // A point of the design that's staked at any spacing, such as the start of a curve.
 pub data Landmark { station: Station, label: Text }
 
+// A part of the road, such as a curve.
+pub data Stretch { start: Station, end: Station }
+
 // The lowest and highest landmarks are the ends of the road.
 pub type Schedule { spacing: Spacing, landmarks: List<Station> }
   claim @landmarks.size > 0 and @landmarks.is_sorted()
