@@ -16,6 +16,7 @@ import ./xml
 data Options {
   file: cli.FileOrDash,               // the LandXML file, or - for standard input
   spacing: Spacing = 20,              // stake every multiple of this station
+  curve_spacing: Spacing?,            // on arcs and spirals, also stake every multiple of this
   offsets: List<Offset>,              // to the right, or left if negative; 0 by default
   crown: Crown?,                      // how steeply the unbanked road falls; adds the pavement
   alignment: Text?,                   // which alignment, if the file has several
@@ -28,6 +29,7 @@ data Options {
 Options is cli.Cli {
   file as "FILE",
   spacing as "-s --spacing LENGTH",
+  curve_spacing as "--curve-spacing LENGTH",
   offsets as "-o --offset LENGTH",
   crown as "--crown PERCENT",
   alignment as "--alignment NAME",
@@ -64,12 +66,13 @@ fn run(options: Options) -> u8 {
   claim never uses Stdout except [stakeout.print_table]
   claim stakeout.print_table.calls.size <= 1
 
-  // The table is of the road in the user's file, at their spacing and offsets.
-  claim before stakeout.print_table(road, spacing, offsets) {
+  // The table is of the road in the user's file, at their spacings and offsets.
+  claim before stakeout.print_table(road, spacing, curve_spacing, offsets) {
     is_from_file(road.alignment, options)
       and identical(road.tolerances, options.tolerances())
       and road.alignment.fits(options.tolerances())
       and spacing == options.spacing
+      and curve_spacing == (options.curve_spacing else options.spacing)
       and if options.offsets.is_empty() { offsets == [0] } else { offsets == options.offsets }
   }
 
@@ -83,7 +86,7 @@ fn run(options: Options) -> u8 {
   claim after Road.new(_, _) failed rejected { tell_mismatches(rejected.mismatches, _) returned _ }
 
   // No table is printed until its warnings have been.
-  claim before stakeout.print_table(road, _, _) { tell_warnings(road) returned _ }
+  claim before stakeout.print_table(road, _, _, _) { tell_warnings(road) returned _ }
 
   bytes = io.reader_or_stdin(options.file.path()).read_all() catch e { return stop(2, "{e}") }
   choice = landxml.Choice {
@@ -106,7 +109,7 @@ fn run(options: Options) -> u8 {
 
   tell_warnings(road)
   offsets: List<Offset> = if options.offsets.is_empty() { [0] } else { options.offsets }
-  stakeout.print_table(road, options.spacing, offsets)
+  stakeout.print_table(road, options.spacing, options.curve_spacing else options.spacing, offsets)
   0
 }
 

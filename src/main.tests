@@ -703,3 +703,48 @@ test "an extreme bank gives a table of finite numbers" with scenarios {
     for word in ["NaN", "Infinity", "-0.0000,"] { expect not outcome.stdout.contains(word) }
   })
 }
+
+test "the curve spacing takes the values that the spacing takes" with scenarios {
+  with_tool(() => {
+    for value in ["0", "-5", "0.00001", "1000000000.0001", "NaN", "5m", "2,5", "''", ""] {
+      outcome = run_command("road.xml --curve-spacing {value}")
+      expect (outcome.exit_code, outcome.stdout) == (2, "")
+      expect outcome.stderr.lines()[0].contains("--curve-spacing")
+    }
+
+    for value in ["0.0001", "1000000000"] {
+      expect run_command("- --curve-spacing {value}", input: straight_road())
+        == run_command("-", input: straight_road())
+    }
+  })
+}
+
+test "a curve spacing changes no row, and leaves no wider gap on a curve" (
+  usual: Tenths,
+  on_curves: Tenths,
+  offset: i8,
+) with scenarios {
+  spacing = F64(usual) / 10.0
+  curve_spacing = F64(on_curves) / 10.0
+  command = "- --crown 2.5 -o {offset}"
+  input = right_turn(six_percent)
+  with_tool(() => {
+    usual_table = run_command("{command} -s {spacing}", input: input).stdout
+    curve_table = run_command("{command} -s {curve_spacing}", input: input).stdout
+    both =
+      run_command("{command} -s {spacing} --curve-spacing {curve_spacing}", input: input).stdout
+    curve_rows = curve_table.lines()[1..].filter(row => 100.0 <= station_of(row) <= 300.0)
+    var expected = (curve_rows + usual_table.lines()[1..]).sorted_by(row => station_of(row))
+    expected.dedup()
+    rows = both.lines()
+    expect rows[1..] == expected
+    for i in 2..rows.size {
+      previous = station_of(rows[i - 1])
+      if 100.0 <= previous < 300.0 {
+        expect (station_of(rows[i]) - previous).round_to(4) <= curve_spacing
+      }
+    }
+  })
+}
+
+fn station_of(row: Str) -> F64 { row.cut(',').0.to_float() else panic("a row has a station") }

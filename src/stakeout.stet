@@ -3,7 +3,7 @@ import ./road { Offset, Road }
 import ./stations { Schedule, Spacing, Station }
 
 // Rows are printed as they're worked out, so a long table takes no more memory than a short one.
-pub fn print_table(road: Road, spacing: Spacing, offsets: [Offset]) {
+pub fn print_table(road: Road, spacing: Spacing, curve_spacing: Spacing, offsets: [Offset]) {
   // Every station is on the road, and comes after those before it.
   claim before print_station(_, station, _, _) {
     road.start() <= station <= road.end()
@@ -15,7 +15,7 @@ pub fn print_table(road: Road, spacing: Spacing, offsets: [Offset]) {
     if is_required(road, spacing, station) { print_station(_, station, _, _) returned _ }
   }
 
-  // The spacing only chooses the stations. What's printed for one doesn't depend on it.
+  // The spacings only choose the stations. What's printed for one doesn't depend on them.
   claim before print_station(given_road, _, given_offsets, _) {
     identical(given_road, road) and given_offsets == offsets
   }
@@ -26,7 +26,7 @@ pub fn print_table(road: Road, spacing: Spacing, offsets: [Offset]) {
   claim never uses Stdout except [print_header, print_station]
 
   labels = road.labels()
-  schedule = Schedule(spacing, labels.keys())
+  schedule = Schedule(spacing, labels.keys(), curve_spacing, road.alignment.centerline.curves())
   print_header(road)
   var station = schedule.first()
   loop {

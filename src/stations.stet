@@ -38,17 +38,30 @@ pub data Landmark { station: Station, label: Text }
 // A part of the road, such as a curve.
 pub data Stretch { start: Station, end: Station }
 
-// The lowest and highest landmarks are the ends of the road.
-pub type Schedule { spacing: Spacing, landmarks: List<Station> }
+// The lowest and highest landmarks are the ends of the road. A curve has the multiples of both
+// spacings.
+pub type Schedule {
+  spacing: Spacing,
+  landmarks: List<Station>,
+  curve_spacing: Spacing,
+  curves: List<Stretch>,
+}
   claim @landmarks.size > 0 and @landmarks.is_sorted()
 
-pub fn Schedule.new(spacing: Spacing, landmarks: [Station]) -> Schedule {
+// The curves have to be in order, and their ends have to be landmarks.
+pub fn Schedule.new(
+  spacing: Spacing,
+  landmarks: [Station],
+  curve_spacing: Spacing,
+  take curves: List<Stretch>,
+) -> Schedule {
   require landmarks.size > 0
 
-  claim result.spacing == spacing
+  claim result.spacing == spacing and result.curve_spacing == curve_spacing
+  claim result.curves == old curves
   claim every station: Station { result.landmarks.has(station) == landmarks.has(station) }
 
-  Schedule { spacing, landmarks: landmarks.sorted() }
+  Schedule { spacing, landmarks: landmarks.sorted(), curve_spacing, curves }
 }
 
 pub spec fn Schedule.is_on_road(self, station: Station) -> Bool {
@@ -57,7 +70,9 @@ pub spec fn Schedule.is_on_road(self, station: Station) -> Bool {
 }
 
 pub spec fn Schedule.has(self, station: Station) -> Bool {
-  @landmarks.has(station) or (station.units % @spacing.units == 0 and @is_on_road(station))
+  @landmarks.has(station)
+    or (station.units % @spacing.units == 0 and @is_on_road(station))
+    or (station.units % @curve_spacing.units == 0 and @is_on_curve(station))
 }
 
 pub fn Schedule.first(self) -> Station {
@@ -81,7 +96,15 @@ pub fn Schedule.after(self, previous: Station) -> Station? {
   }
 
   landmark = try @landmarks.get(@landmarks.partition_point(landmark => landmark <= previous))
-  min(next_multiple(previous, @spacing), landmark)
+  usual = min(next_multiple(previous, @spacing), landmark)
+
+  // A curve ends at a landmark, so its spacing can't carry on to the line after it.
+  if @is_on_curve(previous) { min(next_multiple(previous, @curve_spacing), usual) } else { usual }
+}
+
+fn Schedule.is_on_curve(self, station: Station) -> Bool {
+  curve = @curves.get(@curves.partition_point(curve => curve.end <= station)) else return false
+  curve.start <= station
 }
 
 fn next_multiple(previous: Station, spacing: Spacing) -> Length {

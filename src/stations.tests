@@ -1,5 +1,13 @@
 fn all_stations(spacing: Spacing, landmarks: [Station]) -> List<Station> {
-  schedule = Schedule.new(spacing, landmarks)
+  stations_of(Schedule(spacing, landmarks, spacing, []))
+}
+
+// A road from station 0 to 90 with one curve, at a spacing of 20.
+fn with_curve(start: Station, end: Station, curve_spacing: Spacing) -> List<Station> {
+  stations_of(Schedule(20, [0, start, end, 90], curve_spacing, [Stretch { start, end }]))
+}
+
+fn stations_of(schedule: Schedule) -> List<Station> {
   var stations: List<Station> = [schedule.first()]
   while schedule.after(stations[stations.size - 1]) is some(next) { stations.push(next) }
   stations
@@ -23,6 +31,22 @@ test "a spacing that no float holds doesn't drift" {
 test "the largest spacing and stations don't overflow" {
   expect all_stations(1_000_000_000, [-1_000_000_000, 1_000_000_000]).size == 3
   expect all_stations(999_999_999, [999_999_999.5, 1_000_000_000]).size == 2
+}
+
+test "a curve's multiples are counted from station 0, and stop at its ends" {
+  expect with_curve(33, 62, 5) == [0, 20, 33, 35, 40, 45, 50, 55, 60, 62, 80, 90]
+  expect with_curve(25, 35, 5) == [0, 20, 25, 30, 35, 40, 60, 80, 90]
+  expect with_curve(41, 44, each(5, 1_000_000_000)) == [0, 20, 40, 41, 44, 60, 80, 90]
+  expect with_curve(0, 0.0002, 0.0001) == [0, 0.0001, 0.0002, 20, 40, 60, 80, 90]
+}
+
+test "a curve whose ends round to the same station gains no stake" {
+  expect with_curve(41, 41, 1) == [0, 20, 40, 41, 60, 80, 90]
+}
+
+test "a curve keeps the multiples of the usual spacing" {
+  expect with_curve(33, 62, 15) == [0, 20, 33, 40, 45, 60, 62, 80, 90]
+  expect with_curve(33, 62, 50) == [0, 20, 33, 40, 50, 60, 62, 80, 90]
 }
 
 expect nearest_station(12.34567) == 12.3457
