@@ -38,3 +38,27 @@ awk 'BEGIN {
 test "$(wc -l < table.csv)" -eq 1200002
 test "$(grep -c ',7.0000,4.0000,7.2000,FS$' table.csv)" -eq 200000
 test "$(grep -c ',7.0000,-2.0000,6.9000,$' table.csv)" -eq 399999
+
+# 100,000 pieces of 10 m, which go round a ring as a line and then an arc, over and over.
+awk 'BEGIN {
+  print "<LandXML><Units><Metric linearUnit=\"meter\"/></Units><Alignments>"
+  print "<Alignment staStart=\"0\"><CoordGeom>"
+  for (i = 0; i < 50000; i++) {
+    a = i / 10000
+    printf "<Line length=\"10\"><Start>%.6f %.6f</Start>", n, e
+    n += 10 * cos(a); e += 10 * sin(a)
+    printf "<End>%.6f %.6f</End></Line>\n", n, e
+    printf "<Curve rot=\"cw\" length=\"10\"><Start>%.6f %.6f</Start>", n, e
+    n -= 100000 * sin(a); e += 100000 * cos(a)
+    printf "<Center>%.6f %.6f</Center>", n, e
+    n += 100000 * sin(a + 0.0001); e -= 100000 * cos(a + 0.0001)
+    printf "<End>%.6f %.6f</End></Curve>\n", n, e
+  }
+  print "</CoordGeom><Profile><ProfAlign><PVI>0 7</PVI><PVI>1000000 7</PVI></ProfAlign></Profile>"
+  print "</Alignment></Alignments></LandXML>"
+}' > ring.xml
+
+"$PROGRAM" ring.xml --curve-spacing 0.5 > table.csv
+test "$(wc -l < table.csv)" -eq 1050002
+test "$(grep -c '^99998[0-9]\.' table.csv)" -eq 1
+test "$(grep -c '^99999[0-9]\.' table.csv)" -eq 20

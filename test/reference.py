@@ -215,6 +215,27 @@ def check_pavement(rng, pieces, end):
         assert row[8].split() == names.get(station, []) + added, row
 
 
+def check_curve_spacing(rng, pieces, end):
+    """Expects the usual table, and on each curve the rows that --spacing gives at the curve spacing."""
+    begin = pieces[0].station
+    pieces_xml, (profile_xml, _) = [piece.xml(rng) for piece in pieces], random_profile(rng, begin, end)
+    banks_xml = "".join(bank_xml(rng, stations, rate) for stations, rate, _ in random_banks(rng, pieces, 2))
+    spacing, curve_spacing = Decimal(rng.randint(50, 900)) / 10, Decimal(rng.randint(10_000, 500_000)) / 10_000
+
+    def rows_at(spacings):
+        done = run(pieces_xml, begin, profile_xml, f"{spacings} -o -3 -o 4 --crown 2", banks_xml)
+        assert (done.returncode, done.stderr) == (0, ""), done.stderr
+        return [(Decimal(row[0]), Decimal(row[1]), *row[2:]) for row in csv.reader(done.stdout.splitlines()[1:])]
+
+    joints = [Decimal(str(station)) for station in [*(piece.station for piece in pieces), end]]
+    curves = [(a, b) for piece, a, b in zip(pieces, joints, joints[1:]) if piece.first or piece.last]
+    added = [row for row in rows_at(f"-s {curve_spacing}") if any(a <= row[0] <= b for a, b in curves)]
+    rows = rows_at(f"-s {spacing} --curve-spacing {curve_spacing}")
+    assert rows == sorted({*rows_at(f"-s {spacing}"), *added})
+    for (here, *_), (there, *_) in zip(rows, rows[1:]):
+        assert there - here <= curve_spacing or not any(here < b and a < there for a, b in curves)
+
+
 def check_rejection(rng, pieces, end):
     """Moves and turns the last piece, and expects just those two mismatches."""
     gap, degrees = rng.uniform(0.006, 2), rng.uniform(0.011, 179)
@@ -235,6 +256,7 @@ for seed in range(200):
     try:
         check_table(rng, pieces, end)
         check_pavement(rng, pieces, end)
+        check_curve_spacing(random.Random(f"curves {seed}"), pieces, end)
         check_rejection(rng, pieces, end)
     except AssertionError:
         print(f"the road from seed {seed} failed")
