@@ -5,6 +5,7 @@ import ./stations { Landmark, Measure, Station, Stretch, nearest_station }
 
 // `stated_end` is where the file says that the piece ends, which may not be where it leads.
 pub data Segment { piece: Piece, start_station: Measure, end_station: Measure, stated_end: Point }
+  where start_station <= end_station
 
 pub data Centerline { segments: List<Segment> }
   where segments.size > 0,
@@ -128,10 +129,66 @@ fn joint_mismatches(before: Segment, after: Segment, tolerances: Tolerances) -> 
     + check(:station_jump, station, (after.start_station - station).abs(), tolerances.gap)
 }
 
+// This says again what a curve is, so that a slip in `curves` or its helpers can't change it too.
+pub spec fn Centerline.is_on_curve(self, station: Station) -> Bool {
+  any i in 0..@segments.size { @is_on_curved_piece(i, station) }
+}
+
+spec fn Centerline.is_on_curved_piece(self, index: Int, station: Station) -> Bool {
+  segment = @segments.get(index) else return false
+  shape = segment.piece.shape
+  is_straight = shape is :line or (shape is :clothoid(first, last) and first == 0.0 and last == 0.0)
+  end = if index + 1 < @segments.size {
+    @segments[index + 1].start_station
+  } else {
+    segment.end_station
+  }
+
+  not is_straight and nearest_station(segment.start_station) <= station < nearest_station(end)
+}
+
+// A piece starts there, or the road ends.
+pub spec fn Centerline.is_boundary(self, station: Station) -> Bool {
+  station == nearest_station(@end_station())
+    or any segment in @segments { station == nearest_station(segment.start_station) }
+}
+
+pub proof fn pieces_start_on_the_road(centerline: Centerline) {
+  claim every segment in centerline.segments {
+    nearest_station(centerline.start_station())
+      <= nearest_station(segment.start_station)
+      <= nearest_station(centerline.end_station())
+  } by {
+    stations.rounding_keeps_order(centerline.start_station(), segment.start_station)
+    stations.rounding_keeps_order(segment.start_station, centerline.end_station())
+  }
+}
+
 // Returns a stretch for each piece that's curved, in order.
 pub fn Centerline.curves(self) -> List<Stretch> {
+  claim stations.are_in_order(result)
+  claim every curve in result { @is_boundary(curve.start) and @is_boundary(curve.end) }
+  claim every station: Station {
+    @is_on_curve(station) == any curve in result { curve.has(station) }
+  }
+
   var curves = List<Stretch>()
   for i, segment in @segments {
+    invariant stations.are_in_order(curves)
+    invariant every curve in curves { @is_boundary(curve.start) and @is_boundary(curve.end) }
+    invariant every curve in curves {
+      i == @segments.size or curve.end <= nearest_station(@segments[i].start_station)
+    }
+
+    invariant every station: Station {
+      (any j in 0..i { @is_on_curved_piece(j, station) })
+        == any curve in curves { curve.has(station) }
+    }
+
+    proof stations.rounding_keeps_order(
+      segment.start_station,
+      @segments.get(i + 1)?.start_station else @end_station(),
+    )
     if segment.piece.shape.is_curved() { curves.push(@stretch(i)) }
   }
 
@@ -146,6 +203,11 @@ fn Centerline.stretch(self, index: Size) -> Stretch {
 
 // Returns a landmark for each joint.
 pub fn Centerline.landmarks(self) -> List<Landmark> {
+  claim result.size == @segments.size - 1
+  claim every i in 1..@segments.size {
+    result[i - 1].station == nearest_station(@segments[i].start_station)
+  }
+
   List.filled_by(@segments.size - 1, i => Landmark {
     station: nearest_station(@segments[i + 1].start_station),
     label: joint_label(@segments[i].piece.shape, @segments[i + 1].piece.shape),

@@ -1,5 +1,6 @@
 // An alignment whose pieces are known to fit. A table can only be made from one of these.
 import ./alignment { Alignment }
+import ./centerline
 import ./mismatch { Mismatch, Tolerances }
 import ./plan { Point }
 import ./stations { Length, Station, nearest_station }
@@ -163,16 +164,23 @@ pub fn Road.elevation_at(self, station: Station) -> F64? {
 pub fn Road.labels(self) -> Map<Station, List<Text>> {
   claim result.has(@start()) and result.has(@end())
   claim every station, _ in result { @start() <= station <= @end() }
+  claim every segment in @alignment.centerline.segments {
+    result.has(nearest_station(segment.start_station))
+  }
 
+  proof centerline.pieces_start_on_the_road(@alignment.centerline)
   var landmarks = @alignment.centerline.landmarks()
   if @alignment.profile is some(profile) { landmarks.append(profile.landmarks()) }
   if @alignment.pavement is some(pavement) { landmarks.append(pavement.landmarks()) }
   var labels = Map<Station, List<Text>>()
   labels[@start()] = ["BEGIN"]
   labels.get_or_insert(@end(), []).push("END")
-  for landmark in landmarks {
+  for at, landmark in landmarks {
     invariant labels.has(@start()) and labels.has(@end())
     invariant every station, _ in labels { @start() <= station <= @end() }
+    invariant every i in 0..at {
+      if @start() <= landmarks[i].station <= @end() { labels.has(landmarks[i].station) }
+    }
 
     if @start() <= landmark.station <= @end() {
       labels.get_or_insert(landmark.station, []).push(landmark.label)

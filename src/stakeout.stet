@@ -10,14 +10,30 @@ pub fn print_table(road: Road, spacing: Spacing, curve_spacing: Spacing, offsets
       and every print_station(_, earlier, _, _) returned _ { earlier < station }
   }
 
-  // Neither end is missing, and nor is any multiple of the spacing.
+  // Neither end is missing, and nor is any joint, any multiple of the spacing, or any of the curve
+  // spacing on a curve. The only other stations are named points.
   claim every station: Station {
-    if is_required(road, spacing, station) { print_station(_, station, _, _) returned _ }
+    if is_required(road, spacing, curve_spacing, station) {
+      print_station(_, station, _, _) returned _
+    }
+  }
+
+  claim before print_station(_, station, _, _) {
+    is_required(road, spacing, curve_spacing, station) or road.labels().has(station)
+  }
+
+  // From any stake on a curve, a string line reaches the next within the curve spacing.
+  claim every print_station(_, station, _, _) returned _ {
+    if road.alignment.centerline.is_on_curve(station) {
+      any print_station(_, next, _, _) returned _ { station < next <= station + curve_spacing }
+    }
   }
 
   // The spacings only choose the stations. What's printed for one doesn't depend on them.
-  claim before print_station(given_road, _, given_offsets, _) {
-    identical(given_road, road) and given_offsets == offsets
+  claim before print_station(given_road, station, given_offsets, label) {
+    identical(given_road, road)
+      and given_offsets == offsets
+      and label == label_at(road.labels(), station)
   }
 
   // There's one header, which comes first, and nothing else but the stations' rows.
@@ -36,15 +52,34 @@ pub fn print_table(road: Road, spacing: Spacing, curve_spacing: Spacing, offsets
       if earlier < station and schedule.has(earlier) { print_station(_, earlier, _, _) returned _ }
     }
 
-    print_station(road, station, offsets, labels.get(station)?.join(" ") else "")
+    invariant every print_station(_, earlier, _, _) returned _ {
+      if road.alignment.centerline.is_on_curve(earlier) {
+        station <= earlier + curve_spacing or any print_station(_, next, _, _) returned _ {
+          earlier < next <= earlier + curve_spacing
+        }
+      }
+    }
+
+    print_station(road, station, offsets, label_at(labels, station))
     station = schedule.after(station) else break
   }
 }
 
-spec fn is_required(road: Road, spacing: Spacing, station: Station) -> Bool {
+spec fn is_required(
+  road: Road,
+  spacing: Spacing,
+  curve_spacing: Spacing,
+  station: Station,
+) -> Bool {
   station == road.start()
     or station == road.end()
+    or road.alignment.centerline.is_boundary(station)
     or (road.start() < station < road.end() and station.units % spacing.units == 0)
+    or (road.alignment.centerline.is_on_curve(station) and station.units % curve_spacing.units == 0)
+}
+
+fn label_at(labels: Map<Station, List<Text>>, station: Station) -> Text {
+  labels.get(station)?.join(" ") else ""
 }
 
 fn print_station(road: Road, station: Station, offsets: [Offset], label: Str) {

@@ -32,11 +32,29 @@ pub proof fn floats_keep_order(lower: Station, higher: Station) {
   claim F64(lower) <= F64(higher)
 }
 
+pub proof fn rounding_keeps_order(lower: Measure, higher: Measure) {
+  require lower <= higher
+
+  claim nearest_station(lower) <= nearest_station(higher)
+
+  prove lower * 1e4 <= higher * 1e4
+  prove (lower * 1e4).round() <= (higher * 1e4).round()
+}
+
 // A point of the design that's staked at any spacing, such as the start of a curve.
 pub data Landmark { station: Station, label: Text }
 
 // A part of the road, such as a curve.
 pub data Stretch { start: Station, end: Station }
+
+// Its end belongs to what comes next.
+pub spec fn Stretch.has(self, station: Station) -> Bool { @start <= station < @end }
+
+pub spec fn are_in_order(stretches: [Stretch]) -> Bool {
+  every i, stretch in stretches {
+    stretch.start <= stretch.end and every j in 0..i { stretches[j].end <= stretch.start }
+  }
+}
 
 // The lowest and highest landmarks are the ends of the road. A curve has the multiples of both
 // spacings.
@@ -47,8 +65,9 @@ pub type Schedule {
   curves: List<Stretch>,
 }
   claim @landmarks.size > 0 and @landmarks.is_sorted()
+  claim are_in_order(@curves)
+  claim every curve in @curves { @landmarks.has(curve.start) and @landmarks.has(curve.end) }
 
-// The curves have to be in order, and their ends have to be landmarks.
 pub fn Schedule.new(
   spacing: Spacing,
   landmarks: [Station],
@@ -56,6 +75,8 @@ pub fn Schedule.new(
   take curves: List<Stretch>,
 ) -> Schedule {
   require landmarks.size > 0
+  proved require are_in_order(curves)
+  proved require every curve in curves { landmarks.has(curve.start) and landmarks.has(curve.end) }
 
   claim result.spacing == spacing and result.curve_spacing == curve_spacing
   claim result.curves == old curves
@@ -95,6 +116,8 @@ pub fn Schedule.after(self, previous: Station) -> Station? {
     if station > previous and @has(station) { result is some(next) and next <= station }
   }
 
+  claim if @is_on_curve(previous) { result is some(next) and next - previous <= @curve_spacing }
+
   landmark = try @landmarks.get(@landmarks.partition_point(landmark => landmark <= previous))
   usual = min(next_multiple(previous, @spacing), landmark)
 
@@ -103,12 +126,14 @@ pub fn Schedule.after(self, previous: Station) -> Station? {
 }
 
 fn Schedule.is_on_curve(self, station: Station) -> Bool {
+  claim result == any curve in @curves { curve.has(station) }
+
   curve = @curves.get(@curves.partition_point(curve => curve.end <= station)) else return false
   curve.start <= station
 }
 
 fn next_multiple(previous: Station, spacing: Spacing) -> Length {
-  claim result > previous and result.units % spacing.units == 0
+  claim previous < result <= previous + spacing and result.units % spacing.units == 0
   claim every station: Station {
     if previous < station < result { station.units % spacing.units != 0 }
   }
