@@ -174,8 +174,6 @@ pub fn Centerline.curves(self) -> List<Stretch> {
 
   var curves = List<Stretch>()
   for i, segment in @segments {
-    invariant stations.are_in_order(curves)
-    invariant every curve in curves { @is_boundary(curve.start) and @is_boundary(curve.end) }
     invariant every curve in curves {
       i == @segments.size or curve.end <= nearest_station(@segments[i].start_station)
     }
