@@ -22,6 +22,7 @@ a millimeter lets any change of grade pass.
 | Option | Default | Meaning |
 |-|-|-|
 | `-s`, `--spacing` | 20 | Stake every station that's a multiple of this. |
+| `--curve-spacing` | none | On arcs and spirals, also stake every multiple of this. It takes the same values as `--spacing`. |
 | `-o`, `--offset` | 0 | Stake this far right of the centerline, or left if negative. Repeat it for more, and include 0 to keep the centerline. |
 | `--crown` | none | How many percent the unbanked road falls to each side, from 0 to 20. It adds the pavement's elevations. |
 | `--alignment` | the only one | Which to use, by name, if there are several. |
@@ -47,6 +48,22 @@ spacing:
 | POT, SS, PCC, PRC | Two lines, two spirals, two arcs that turn the same way, and two that don't |
 | PVC, PVT, PVI | The start and end of a vertical curve, and a vertex with no curve |
 | NC, LC, RC, FS | With `--crown`, where a bank's outside falls by the crown, is level, rises by the crown, and is fully banked. They follow any other names, in this order, once each |
+
+## Curves
+A string line cuts the corner on a curve. On a radius of 200 m, stakes 20 m apart leave it 250 mm
+off the design, and stakes 5 m apart leave it 16 mm off. `--curve-spacing 5` adds those stakes on
+the curves, and none on the lines.
+
+- A curve is an arc or a spiral, from its start to where the next piece starts, or the road ends. A
+  spiral whose radii are both `INF` counts as a line, though its joints keep their names. A vertical
+  curve doesn't make a line a curve.
+- The multiples are counted from station 0. At 5, an arc from 33 to 62 is staked at 33, 35, 40, 45,
+  50, 55, 60 and 62. A curve that holds no multiple gains no stake.
+- They're ordinary stations, with no name of their own. One that falls on a named point is staked
+  once, with that point's names.
+- **A curve keeps the multiples of `--spacing` too.** At a spacing of 20 and a curve spacing of 15,
+  that arc is staked at 33, 40, 45, 60 and 62. For even steps, choose a curve spacing that divides
+  the spacing.
 
 ## The pavement
 `--crown` adds two columns before `point`:
@@ -113,7 +130,7 @@ They're about runs that finish: they don't rule out a crash.
 
 Proved:
 - **It's your road.** The table is of the file that you named, the alignment and profile that you
-  chose, and your spacing, offsets and crown. Its unit is the one that the file states, if any.
+  chose, and your spacings, offsets and crown. Its unit is the one that the file states, if any.
 - **It fits.** A table is printed only if each joint's gap, turn and jump in stations, each piece's
   miss of its own End, and each grade break and overlap of vertical curves, as measured, is within
   your tolerances. So is the alignment's stated start, and with `--crown`, the measured overlap of
@@ -132,8 +149,8 @@ Proved:
   `Line`, `Curve` and `Spiral` becomes one piece, in order, with its own kind, Start, End, stated
   station and stated length. Each point of the chosen profile becomes one vertex, in order, with its
   own station and elevation.
-- **The spacing moves no stake.** The coordinates, slope and elevations printed for a station and
-  offset don't depend on it, or on your other offsets.
+- **Neither spacing moves a stake.** Nothing in the row for a station and offset depends on the
+  spacing, the curve spacing or your other offsets.
 - **Nor does `--crown`.** It changes no stake's coordinates, azimuth or centerline elevation. A stake
   has a pavement elevation just where it has a centerline elevation.
 - **No bank leans outward, or is too steep.** Where a bank governs, its outside is never lower than
@@ -147,6 +164,10 @@ Proved:
 - **No station is missed.** After one header, the table has both ends of the road and every multiple
   of the spacing between them, once each and in order, with a row for each offset, and no station
   off the road. The ends are the design's, to the last printed place.
+- **A curve's stakes are close enough.** Each curve is staked at both ends and at every multiple of
+  the curve spacing, and its neighboring stations are never further apart than that. The curve
+  spacing adds no other station, so none on a line. Reading a spiral's radii, which decide whether
+  it's a curve, is only tested.
 - **No elevation is guessed.** A stake has one wherever the profile covers it, and none beyond the
   gap tolerance, plus 0.00005, from the profile's ends.
 - **An old profile isn't staked as the design.** No elevation comes from a profile that isn't a
