@@ -122,7 +122,8 @@ pub fn Schedule.after(self, previous: Station) -> Station? {
   usual = min(next_multiple(previous, @spacing), landmark)
 
   // A curve ends at a landmark, so its spacing can't carry on to the line after it.
-  if @is_on_curve(previous) { min(next_multiple(previous, @curve_spacing), usual) } else { usual }
+  on_curve = next_multiple(previous, @curve_spacing)
+  if on_curve < usual and @is_on_curve(previous) { on_curve } else { usual }
 }
 
 fn Schedule.is_on_curve(self, station: Station) -> Bool {
