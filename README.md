@@ -126,55 +126,62 @@ you name is used and checked like any other, with a warning of its state if it i
 
 ## What's proved, and what's only tested
 The proofs start from the tree that the XML reader gives, and from the options as they were parsed.
-They're about runs that finish: they don't rule out a crash.
+They end at the values that are worked out for a stake: putting those into a row is only tested.
+They're about runs that finish, and don't rule out a crash.
 
 Proved:
 - **It's your road.** The table is of the file that you named, the alignment and profile that you
   chose, and your spacings, offsets and crown. Its unit is the one that the file states, if any.
-- **It fits.** A table is printed only if each joint's gap, turn and jump in stations, each piece's
-  miss of its own End, and each grade break and overlap of vertical curves, as measured, is within
-  your tolerances. So is the alignment's stated start, and with `--crown`, the measured overlap of
-  any two banks. The alignment's stated length matches the stations within the gap tolerance for
-  each piece, up to ten, and the pieces' own lengths within ten. Every road that's read, and fits
-  like that, gets a table. Sizes are judged to six places, which only matters within a millionth of
-  a tolerance. A gap is measured from the piece's stated End as well, and a vertical curve only
-  counts if it reaches 0.0001 to each side.
-- **The length adds up.** If the alignment states a length, you only get a table if its pieces
-  add up to that within ten gap tolerances, plus 0.00001 for rounding, however many there are.
+- **It fits.** A road that's read gets a table if each of these, as measured, is within your
+  tolerances, and otherwise gets none. Sizes are judged to six places.
+  - At each joint: the gap, the change of direction and the jump in stations. The gap is measured
+    both from where a piece leads and from its stated End.
+  - How far each piece misses its own End.
+  - Each overlap of vertical curves, and each change of grade with no vertical curve. A curve only
+    counts if it reaches 0.0001 to each side.
+  - With `--crown`, the overlap of any two banks.
+  - How far the first station is from the alignment's stated start.
+  - If the alignment states a length, how far the stations miss it. They're allowed one gap
+    tolerance for each piece, up to ten.
+  - How far the pieces' own lengths, added up, miss that length. They're allowed ten gap tolerances,
+    however many pieces there are. Rounding adds 0.00001 to that at most.
 - **A rejected file prints no part of a table.** A road that doesn't fit gets a message for each
   mismatch of its pieces, its profile and its banks, made from that one's station and measured size.
-- **No geometry is skipped.** An accepted alignment has one `CoordGeom`. Each element in it is one
-  that's listed above as read, not applied or ignored, and stands where that kind belongs. The proof
-  doesn't look inside what's ignored or not applied, or a profile that you didn't choose. Each
-  `Line`, `Curve` and `Spiral` becomes one piece, in order, with its own kind, Start, End, stated
-  station and stated length. Each point of the chosen profile becomes one vertex, in order, with its
-  own station and elevation.
+- **No geometry is skipped.** An accepted alignment has one `CoordGeom`, and only the elements that
+  are listed above as read, not applied or ignored, each in its proper place. Each `Line`, `Curve`
+  and `Spiral` becomes one piece, in order, with its own kind, Start, End, stated station and stated
+  length. Each point of the chosen profile is kept, in order, with its own station and elevation.
+  The proof doesn't look inside what's ignored or not applied, or a profile that you didn't choose.
 - **Neither spacing moves a stake.** Nothing in the row for a station and offset depends on the
   spacing, the curve spacing or your other offsets.
-- **Nor does `--crown`.** It changes no stake's coordinates, azimuth or centerline elevation. A stake
-  has a pavement elevation just where it has a centerline elevation.
-- **No bank leans outward, or is too steep.** Where a bank governs, its outside is never lower than
-  its inside at the same distance, and no slope is steeper than the greater of the crown and its
-  rate, before rounding to print. Where there's no bank, each side falls by the crown. Finding which
-  side is the inside is only tested.
+- **Nor does `--crown`.** It changes no stake's coordinates, azimuth or centerline elevation. With
+  it, a stake has both a pavement and a centerline elevation, or neither.
+- **A bank's outside is never lower than its inside,** at the same distance from the centerline.
+  Finding which side is the inside is only tested. A bank keeps that side from end to end, so **if
+  it runs onto a curve that turns the other way, that curve leans outward, with no warning.**
+- **No bank is too steep.** None of its slopes is steeper than the greater of the crown and its
+  rate, before rounding to print. Where there's no bank, each side falls by the crown.
 - **No `Superelevation` is skipped.** With `--crown`, each one in an accepted alignment becomes a
-  bank with its own six stations and rate, unless it has none of them and gets a warning. A bank
-  governs each of its stations, except where one that began no earlier does. You're warned if it
-  doesn't even govern at its own start.
+  bank with its own six stations and rate, unless it has none of them and gets a warning. Where
+  banks overlap, the one that began last governs. If two that differ begin together, you're warned.
 - **No station is missed.** After one header, the table has both ends of the road and every multiple
   of the spacing between them, once each and in order, with a row for each offset, and no station
-  off the road. The ends are the design's, to the last printed place.
-- **A curve's stakes are close enough.** Each curve is staked at both ends and at every multiple of
-  the curve spacing, and its neighboring stations are never further apart than that. The curve
-  spacing adds no other station, so none on a line. Reading a spiral's radii, which decide whether
-  it's a curve, is only tested.
+  off the road. The road runs from its first piece's start to its last piece's end, to four places.
+- **A curve's stations are close enough.** Each curve is staked at both ends and at every multiple
+  of the curve spacing, so its stations are never further apart than that. That's along the
+  centerline: stakes at an offset on the outside are further apart. The curve spacing adds no other
+  station, so none on a line. Reading a spiral's radii, which decide whether it's a curve, is only
+  tested.
 - **No elevation is guessed.** A stake has one wherever the profile covers it, and none beyond the
   gap tolerance, plus 0.00005, from the profile's ends.
-- **An old profile isn't staked as the design.** No elevation comes from a profile that isn't a
-  design, unless you named it. A table only goes without a profile if the alignment has no design.
-- **You're warned,** before the table, if a station on the road has no elevation, and of each of
-  `Superelevation`, `Cant` and `CrossSects` that the alignment has and that isn't applied. You're
-  also warned of each profile that's passed over, and of one that you named if it isn't a design.
+- **A profile that's marked as old isn't staked as the design.** No elevation comes from a profile
+  whose `state` says that it isn't a design, unless you named it. A table only goes without a
+  profile if the alignment has no design.
+- **You're warned,** before the table:
+  - if a station on the road has no elevation;
+  - if the alignment has a `Superelevation`, `Cant` or `CrossSects` that isn't applied;
+  - of each profile that's passed over because it isn't a design, unless you named another;
+  - if the profile that you named isn't a design.
 
 Only tested:
 - The geometry itself: coordinates, the side of an offset, directions, elevations, the pavement's
@@ -183,14 +190,16 @@ Only tested:
   examples. Clothoids, which are integrated by Gauss-Legendre quadrature, also match the published
   Fresnel integrals.
 - Reading the XML, which is also tried on generated documents, and reading its numbers and points.
-  That includes a piece's direction, radius and side, and the length of a vertical curve.
+  That includes a piece's direction, radius and side, its length if it states none, and the length
+  of a vertical curve.
 - That geometry is refused inside a `Feature`, a curve's `PI` or the alignment's `Start`, and where
   it has turned into text.
 - That a valid file is read and not refused, and the refusals that go by an attribute or a number,
   such as that of another kind of spiral.
-- The text of a row, the header and each message, the order of the messages, the message for a wrong
-  stated start or length, the warning for missing units, the state in a profile's warning, that a
-  design gets no such warning, and the named points.
+- The named points, apart from the stations of the road's ends and joints.
+- The text of the header and of each message, and the order of the messages.
+- The message for a wrong stated start or length, the warning for missing units, and that a design
+  gets no warning about its state.
 - No file from a CAD program was at hand, so all of the test files were written for this project.
 
 Checked at run time: an index or a sum that's out of range stops the program with exit code 101,
