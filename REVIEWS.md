@@ -49,3 +49,61 @@ the program prints a table and doesn't warn of the problem.
 
 The open question in NOTES.md still stands: at spacings of 20 and 15, an arc from 33 to 62 has a
 stake at 40.
+
+## 2027-01-06, at b8f69c7
+**One minor bug, in the line numbers of messages. No wrong stake and no crash was found.** The
+program is the same as at the review above, so this one looked elsewhere.
+
+### Bug: a message can name the wrong line
+README.md says that unsupported geometry is "refused, with the line in the file". Both of these
+files are rightly refused, but the user is sent to the wrong place.
+
+- **Lines that end in a lone CR,** which XML counts as a line end:
+
+      sed '28s/<Line/<Chain\/><Line/' examples/mill-road.xml | tr '\n' '\r' | tmp/main -
+
+  It should say line 28, as it does with LF or CR LF. It says "line 1: <Chain> isn't supported".
+  The warning for a blank `Superelevation` says line 1 too, which is all that tells one from another.
+- **A bare `&` in text that goes on to another line:**
+
+      sed '12s/$/ \&/' examples/mill-road.xml | tmp/main -
+
+  The `&` is on line 12. It says "line 13: an & isn't escaped". With four line ends between the `&`
+  and the next tag, it's out by four.
+
+### Tried
+- 1,000 random banked roads against a model in exact fractions, with banks in any order, touching,
+  overlapping, beginning together and running off the road. The slopes, pavement elevations and
+  banks' names matched in all 383,130 rows, as did the 144 refusals and lists of overlaps.
+- 2,000 roads with one planted gap, kink, grade break or overlap of vertical curves, many of them
+  within 0.000003 of the tolerance. Each had the right verdict, station and size. Of 300 smooth roads
+  with coordinates rounded to the millimeter, none was rejected.
+- 2,000 other ways to spell one file in XML, with references, comments and CDATA inside its numbers,
+  and its parts reordered. All gave the same table.
+- 15,000 files with extreme numbers, mostly under the loosest tolerances. None crashed, or printed
+  NaN, -0.0000 or an azimuth of 360.
+- Repeated and joined options, odd names, links, slow and non-blocking pipes, and closed streams.
+- A million `CgPoint`s, 20,000 alignments, 200,000 vertical curves, 20,000 offsets and a table of
+  four million rows. Each took about 3 s or less.
+
+### For the owner to decide
+These are besides the nine above. The worst come first.
+
+1. **An arc of more than a whole turn can lose that turn, with no warning.** Take a line from `0 0`
+   to `100 0`, then `<Curve rot="cw" radius="20" delta="450">` about `100 20` to `120 20`, then a line
+   to `120 120`, with a profile from `0 0` to `357.0796 7`. If neither the arc nor the alignment
+   states a `length`, END is at station 231.4159 and elevation 4.5366, and not at 357.0796 and 7.
+   A ring whose End is 1 mm past its Start is staked as a road of 1 mm. NOTES.md says that such an
+   arc has to state its `length`, but only `delta`, which is ignored, shows the extra turn.
+2. **A part that's just outside its alignment is ignored, with no warning.** Put a `StaEquation` or,
+   with `--crown`, a `Superelevation` after Mill Road's `</Alignment>`, and the table is the same as
+   without it. That isn't valid LandXML, but it's an easy slip when adding a bank by hand.
+3. **Two of a name can't be chosen.** If two `Alignments` groups each have a "Mill Road", the user
+   is asked to choose, and `--alignment` then refuses the name. If an existing profile has its
+   design's name, the warning says "--profile can choose it", and `--profile` refuses it.
+4. **A rate that's written as a fraction passes at a low crown.** With `--crown 0` or `--crown 0.02`,
+   a `FullSuperelev` of 0.06 is staked as 0.06%. At 3.5 m, the outside rises by 2 mm and not 210.
+5. **A warning that can't be written is dropped.** With `2>/dev/full`, a road whose profile stops
+   short gets its table and exit code 0.
+6. **Parts that aren't used can take 15 to 25 times their size in memory.** Mill Road took 1.1 GB
+   with 77 MB of `CgPoints`, and as much with 47 MB of `CrossSects`.
