@@ -1,11 +1,5 @@
 # Notes
 
-## Open question
-- Should `--curve-spacing` replace `--spacing` on a curve? Its ticket can be read that way, but it
-  doesn't name rule 5, so a curve keeps the multiples of `--spacing` too. That only shows if the
-  curve spacing doesn't divide the spacing: at 20 and 15, an arc from 33 to 62 is staked at 33, 40,
-  45, 60 and 62. To drop the 40, rule 5 would have to change.
-
 ## Rules that must always hold
 1. I never get a table for a road whose pieces miss each other, or differ in direction, by more
    than my tolerances. I'm told the station and size of each mismatch. A road that joins within
