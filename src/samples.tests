@@ -73,6 +73,26 @@ pub fn reverse_curves(more: Str = "") -> Text {
     """
 }
 
+// A level road with a right arc from station 50, and a left arc from 150 to 210, between two lines.
+// `more` begins on line 8.
+pub fn right_then_left(more: Str = "") -> Text {
+  """
+    <LandXML version="1.2"><Units><Metric linearUnit="meter"/></Units><Alignments>
+    <Alignment name="A" staStart="0" length="260"><CoordGeom>
+    <Line length="50"><Start>5000 2000</Start><End>5043.301270189 2025</End></Line>
+    <Curve rot="cw" length="100" radius="200"><Start>5043.301270189 2025</Start><Center>4943.301270189 2198.205080757</Center><End>5114.098465509 2094.145876114</End></Curve>
+    <Curve rot="ccw" length="60" radius="200"><Start>5114.098465509 2094.145876114</Start><Center>5284.895660829 1990.086671472</Center><End>5152.478465561 2139.972249154</End></Curve>
+    <Line length="50"><Start>5152.478465561 2139.972249154</Start><End>5189.949859981 2173.076547971</End></Line>
+    </CoordGeom>
+    {more}
+    <Profile><ProfAlign name="FG">
+    <PVI>0 50</PVI>
+    <PVI>260 50</PVI>
+    </ProfAlign></Profile>
+    </Alignment></Alignments></LandXML>
+    """
+}
+
 // `stations` is all six, with spaces between them. Each value is on a line of its own.
 pub fn superelevation_of(stations: Str, rate: Str) -> Text {
   at = stations.words().list()
