@@ -20,7 +20,8 @@ pub fn are_in_order(entry: Transition, exit: Transition) -> Bool {
   entry.normal < entry.level < entry.full <= exit.full < exit.level < exit.normal
 }
 
-pub data Bank { entry: Transition, exit: Transition, rate: Rate, inside: Side }
+// `line` is where its Superelevation is in the file.
+pub data Bank { entry: Transition, exit: Transition, rate: Rate, inside: Side, line: Int }
   where are_in_order(entry, exit)
 
 pub fn Bank.start(self) -> Station { @entry.normal }

@@ -4,6 +4,7 @@ const right_turn = Bank {
   exit: Transition { full: 200, level: 320, normal: 360 },
   rate: 6.0,
   inside: :right,
+  line: 1,
 }
 
 test "the outside changes steadily, and the inside follows once it has passed the crown" {

@@ -18,9 +18,12 @@ pub fn Centerline.start_station(self) -> Measure { @segments[0].start_station }
 pub fn Centerline.end_station(self) -> Measure { @segments[@segments.size - 1].end_station }
 
 // A joint's station belongs to the piece that starts there.
+pub fn Centerline.index_at(self, station: Station) -> Size {
+  @segments[1..].partition_point(later => nearest_station(later.start_station) <= station)
+}
+
 pub fn Centerline.segment_at(self, station: Station) -> read Segment {
-  index = @segments[1..].partition_point(later => nearest_station(later.start_station) <= station)
-  @segments[index]
+  @segments[@index_at(station)]
 }
 
 pub fn Centerline.pose_at(self, station: Station) -> Pose {

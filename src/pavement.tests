@@ -7,6 +7,7 @@ fn bank_over(start: Station, end: Station) -> Bank {
     exit: Transition { full: end - 2, level: end - 1, normal: end },
     rate: 6.0,
     inside: :right,
+    line: 1,
   }
 }
 

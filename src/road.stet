@@ -1,6 +1,8 @@
 // An alignment whose pieces are known to fit. A table can only be made from one of these.
 import ./alignment { Alignment }
+import ./bank { Side }
 import ./centerline
+import ./lean
 import ./mismatch { Mismatch, Tolerances }
 import ./plan { Point }
 import ./stations { Length, Station, nearest_station }
@@ -14,6 +16,13 @@ pub data Rejected { mismatches: List<Mismatch> }
 pub type Road { pub readonly alignment: Alignment, pub readonly tolerances: Tolerances }
   claim @alignment.fits(@tolerances)
   claim is_all_there(@alignment, @tolerances)
+
+  // No curve is fully banked the wrong way.
+  claim if @alignment.pavement is some(pavement) {
+    every bank in pavement.banks {
+      lean.is_acceptable(bank, @alignment.centerline, @tolerances.gap)
+    }
+  }
 
 // However many pieces there are, and whatever stations they state, they add up to the stated length
 // within ten gap tolerances. The 0.00001 is for rounding, even at a tolerance of a billion.
@@ -127,6 +136,21 @@ pub proof fn outside_is_never_lower(road: Road, station: Station, inward: Offset
   }
 }
 
+// This goes by the slopes and by the piece that's under them, whatever a bank calls its inside.
+pub proof fn no_curve_leans_unnoticed(road: Road, station: Station, outside: Side, inside: Side) {
+  claim if road.alignment.pavement is some(pavement) {
+    pieces = road.alignment.centerline
+    index = pieces.index_at(station)
+    if lean.turns_away_from(pieces.segment_at(station).piece.shape, outside)
+        and pavement.slope_at(station, outside) < pavement.slope_at(station, inside) {
+      pavement.bank_at(station) is some(bank)
+        and if lean.shares_more_than(pieces, index, bank.start(), bank.end(), road.tolerances.gap) {
+          any warning in road.warnings() { lean.is_warning_of(warning, bank) }
+        }
+    }
+  }
+}
+
 // Two roads that only differ in their pavement have the same stakes.
 pub proof fn crown_moves_no_stake(plain: Road, crowned: Road, station: Station, offset: Offset) {
   require identical(plain.alignment.centerline, crowned.alignment.centerline),
@@ -196,6 +220,15 @@ pub fn Road.warnings(self) -> List<Text> {
 
   claim every profile in @alignment.non_designs { result.has(profile.warning()) }
   claim if @alignment.pavement is some(pavement) { pavement.is_applied_or_warned_of(result) }
+
+  // If a bank leans a curve outward, the user is told which bank.
+  claim if @alignment.pavement is some(pavement) {
+    every bank in pavement.banks {
+      if lean.needs_warning(bank, @alignment.centerline, @tolerances.gap) {
+        any warning in result { lean.is_warning_of(warning, bank) }
+      }
+    }
+  }
 
   // If any station on the road has no elevation, the user is told.
   claim every station: Station {

@@ -165,7 +165,31 @@ def bank_xml(rng, stations, rate):
     numbers = [*stations, rng.choice([rate, -rate])]
     parts = [f"<{tag}>{float(number)}</{tag}>" for tag, number in zip(tags.split(), numbers)]
     rng.shuffle(parts)
-    return f"<Superelevation>{''.join(parts)}</Superelevation>"
+    return f"\n<Superelevation>{''.join(parts)}</Superelevation>"
+
+
+def leans(banks, pieces, end, first, last):
+    """Finds where each bank first leans a piece outward, between the two of its stations at these
+    indexes. Returns the station, the length that they share, and the bank's line in the file."""
+    joints = [Fraction(str(station)) for station in [*(piece.station for piece in pieces), end]]
+    found = []
+    for line, (stations, _, inside) in enumerate(banks, start=len(pieces) + 3):
+        opposed = [(a, b) for piece, a, b in zip(pieces, joints, joints[1:]) if (piece.first + piece.last) * inside > 0]
+        shared = [(max(a, stations[first]), min(b, stations[last])) for a, b in opposed]
+        found += [(a, b - a, line) for a, b in shared if b - a > Fraction("0.005")][:1]
+    return sorted(found)
+
+
+def acceptable(banks, pieces, end):
+    return [bank for bank in banks if not leans([bank], pieces, end, 2, 3)]
+
+
+def lean_warnings(banks, pieces, end):
+    return "".join(
+        f"stakeout: warning: line {line}: <Superelevation> leans a curve outward"
+        f" from station {float(station):.4f}, where the road turns the other way\n"
+        for station, _, line in leans(banks, pieces, end, 0, 5)
+    )
 
 
 def cross_slope(banks, crown, station, offset):
@@ -193,11 +217,19 @@ def check_pavement(rng, pieces, end):
     pieces_xml, (profile_xml, knots) = [piece.xml(rng) for piece in pieces], random_profile(rng, begin, end)
     crown, width = rng.choice([0, 2.5, rng.uniform(0, 20)]), rng.randint(1, 50_000) / 100
     banks = random_banks(rng, pieces, crown)
+    if refused := leans(banks, pieces, end, 2, 3):
+        banks_xml = "".join(bank_xml(rng, stations, rate) for stations, rate, _ in banks)
+        done = run(pieces_xml, begin, profile_xml, f"--crown {crown}", banks_xml)
+        assert (done.returncode, done.stdout, len(done.stderr.splitlines())) == (1, "", len(refused) + 1), done.stderr
+        found = re.findall(r"line (\d+): station (\S+): .* outward, .* by (\S+) ", done.stderr)
+        assert [(Fraction(station), Fraction(size), int(line)) for line, station, size in found] == refused, found
+
+    banks = acceptable(banks, pieces, end)
     banks_xml = "".join(bank_xml(rng, stations, rate) for stations, rate, _ in banks)
     arguments = f"-s {rng.randint(50, 300) / 10} -o {-width} -o 0 -o {width}"
     plain = run(pieces_xml, begin, profile_xml, arguments, banks_xml)
     done = run(pieces_xml, begin, profile_xml, f"{arguments} --crown {crown}", banks_xml)
-    assert (plain.returncode, done.returncode, done.stderr) == (0, 0, ""), done.stderr
+    assert (plain.returncode, done.returncode, done.stderr) == (0, 0, lean_warnings(banks, pieces, end)), done.stderr
     plain_rows, rows = (list(csv.reader(table.stdout.splitlines()))[1:] for table in (plain, done))
 
     names = {Fraction(row[0]): row[6].split() for row in plain_rows}
@@ -219,12 +251,13 @@ def check_curve_spacing(rng, pieces, end):
     """Expects the usual table, and on each curve the rows that --spacing gives at the curve spacing."""
     begin = pieces[0].station
     pieces_xml, (profile_xml, _) = [piece.xml(rng) for piece in pieces], random_profile(rng, begin, end)
-    banks_xml = "".join(bank_xml(rng, stations, rate) for stations, rate, _ in random_banks(rng, pieces, 2))
+    banks = acceptable(random_banks(rng, pieces, 2), pieces, end)
+    banks_xml = "".join(bank_xml(rng, stations, rate) for stations, rate, _ in banks)
     spacing, curve_spacing = Decimal(rng.randint(50, 900)) / 10, Decimal(rng.randint(10_000, 500_000)) / 10_000
 
     def rows_at(spacings):
         done = run(pieces_xml, begin, profile_xml, f"{spacings} -o -3 -o 4 --crown 2", banks_xml)
-        assert (done.returncode, done.stderr) == (0, ""), done.stderr
+        assert (done.returncode, done.stderr) == (0, lean_warnings(banks, pieces, end)), done.stderr
         return [(Decimal(row[0]), Decimal(row[1]), *row[2:]) for row in csv.reader(done.stdout.splitlines()[1:])]
 
     joints = [Decimal(str(station)) for station in [*(piece.station for piece in pieces), end]]

@@ -67,7 +67,7 @@ spec fn is_kept(
 fn read_bank(element: Element, centerline: Centerline, crown: Crown) -> Bank? {
   claim if succeeds {
     if result is some(bank) {
-      has_values_of(bank, element) and bank.rate >= crown
+      has_values_of(bank, element) and bank.rate >= crown and bank.line == element.line
     } else {
       every child in element.children { child.name is "Feature" | "AdverseSE" }
     }
@@ -95,7 +95,7 @@ fn read_bank(element: Element, centerline: Centerline, crown: Crown) -> Bank? {
 
   rate = read_rate(element, crown)
   inside = find_inside(element, centerline, entry.full, exit.full)
-  Bank { entry, exit, rate, inside }
+  Bank { entry, exit, rate, inside, line: element.line }
 }
 
 spec fn has_values_of(bank: Bank, element: Element) -> Bool {

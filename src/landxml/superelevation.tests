@@ -31,6 +31,7 @@ test "the stations are rounded to four places, and the rate only loses its sign"
     exit: Transition { full: 240.1235, level: 300, normal: 325 },
     rate: 6.123456,
     inside: :right,
+    line: 1,
   }
 }
 
