@@ -1,5 +1,10 @@
 # Notes
 
+## Open question
+- Should a bank's shares of neighboring opposed pieces be added up? Each piece is judged alone, as
+  the ticket words it. That only shows if a piece is no longer than the gap tolerance: at a
+  tolerance of 1, a bank that covers 0.8 of each of two such pieces gets no warning.
+
 ## Rules that must always hold
 1. I never get a table for a road whose pieces miss each other, or differ in direction, by more
    than my tolerances. I'm told the station and size of each mismatch. A road that joins within
@@ -16,11 +21,12 @@
 8. No elevation comes from a profile that isn't a design, unless I named that profile.
 9. `--crown` moves no stake and changes no centerline elevation, and a stake's pavement elevation is
    the same whatever spacing and other offsets I choose.
-10. The outside of a banked curve is never lower than its inside at the same distance, and no slope
-    is steeper than the greater of the crown and that curve's rate.
+10. The outside of a bank is never lower than its inside at the same distance, and no slope is
+    steeper than the greater of the crown and that bank's rate.
 11. No `Superelevation` is silently skipped: each is applied, warned of or refused.
 12. On a curve, neighboring stations are never further apart than my curve spacing.
 13. The curve spacing changes nothing in the row for a station and offset.
+14. No bank leans a curve outward for more than the gap tolerance, unless I'm warned.
 
 ## Other rules
 - Directions come from coordinates: a line's Start and End, an arc's Start and Center, and a
@@ -57,8 +63,8 @@
 - All mismatches are listed, by station. Of other faults, only the first is reported.
 - Stations, spacings and offsets have four decimal places. A named point is staked at its station
   as rounded to those, and a joint's station belongs to the piece that starts there.
-- For `--curve-spacing`, a curve's ends are its joints' stations as rounded, so it includes a
-  tolerated jump after it. Any finite radius makes a curve, however large it is.
+- For `--curve-spacing` and for banks, a curve's ends are its joints' stations as rounded, so it
+  includes a tolerated jump after it. Any finite radius makes a curve, however large it is.
 - An offset is measured square to the centerline, even if it reaches past the center of a curve.
 - The crown and a `Superelevation`'s rate aren't rounded, however many places they have.
 - With a crown of 0, each RC is at its LC. An RC is staked at its station as rounded, with that
@@ -67,6 +73,8 @@
   starts there. A spiral whose radii are both `INF` counts as a line.
 - The overlap of two `Superelevation`s is the length that they share, on the road or off it. Every
   pair that overlaps is listed.
+- A bank is checked against opposed pieces over its whole stretch, even where another governs, or
+  where a crown of 0 leaves it level.
 - In a tolerated overlap, the points of both are staked. If the later ends first, the earlier governs
   again after it. If they begin together, the later in the file governs, with a warning.
 - A `Superelevation` with none of the seven values is still refused for an adverse `AdverseSE`, an

@@ -92,6 +92,14 @@ The inside falls by the crown, or by as much as the outside rises, whichever is 
 toward which the piece midway between the two FS turns. Two banks that overlap by more than the gap
 tolerance are a mismatch. Within it, the later governs from its start.
 
+A bank keeps its inside from end to end, so it leans outward any piece that's *opposed*, or turns
+the other way. A spiral whose radii are both `INF` doesn't turn.
+- If the stretch between the two FS shares more than the gap tolerance with an opposed piece, the
+  `Superelevation` is refused. It's listed with the mismatches, with its line and the station and
+  length of the first such share.
+- Otherwise, if the stretch between the two NC does, you get the table and one warning for that
+  bank, with its line and the station where the first such share begins.
+
 A `Superelevation` with none of the seven values leaves the crown, with a warning. Its `staStart`,
 `staEnd` and notes are ignored. It's refused, with its line and the cause, if:
 - some of the values are missing, or one is repeated or isn't a number;
@@ -139,7 +147,7 @@ Proved:
   - How far each piece misses its own End.
   - Each overlap of vertical curves, and each change of grade with no vertical curve. A curve only
     counts if it reaches 0.0001 to each side.
-  - With `--crown`, the overlap of any two banks.
+  - With `--crown`, the overlap of any two banks, and of a full bank with each opposed piece.
   - How far the first station is from the alignment's stated start.
   - If the alignment states a length, how far the stations miss it. They're allowed one gap
     tolerance for each piece, up to ten.
@@ -147,6 +155,8 @@ Proved:
     however many pieces there are. Rounding adds 0.00001 to that at most.
 - **A rejected file prints no part of a table.** A road that doesn't fit gets a message for each
   mismatch of its pieces, its profile and its banks, made from that one's station and measured size.
+  For a full bank on an opposed piece, it's made from the bank's line, and its station and size are
+  only tested.
 - **No geometry is skipped.** An accepted alignment has one `CoordGeom`, and only the elements that
   are listed above as read, not applied or ignored, each in its proper place. Each `Line`, `Curve`
   and `Spiral` becomes one piece, in order, with its own kind, Start, End, stated station and stated
@@ -157,8 +167,11 @@ Proved:
 - **Nor does `--crown`.** It changes no stake's coordinates, azimuth or centerline elevation. With
   it, a stake has both a pavement and a centerline elevation, or neither.
 - **A bank's outside is never lower than its inside,** at the same distance from the centerline.
-  Finding which side is the inside is only tested. A bank keeps that side from end to end, so **if
-  it runs onto a curve that turns the other way, that curve leans outward, with no warning.**
+  Finding which side is the inside is only tested.
+- **No curve leans outward unnoticed.** Wherever a piece's outside has a lower slope than its
+  inside, a warning gives the line of the bank that governs there, unless that bank shares no more
+  than the gap tolerance with the piece. Reading which way a piece turns is only tested, as are the
+  warning's station, and that no other bank gets one.
 - **No bank is too steep.** None of its slopes is steeper than the greater of the crown and its
   rate, before rounding to print. Where there's no bank, each side falls by the crown.
 - **No `Superelevation` is skipped.** With `--crown`, each one in an accepted alignment becomes a

@@ -1,5 +1,7 @@
 // One road as its file describes it, before anything has checked that its pieces fit.
+import ./bank { Bank }
 import ./centerline { Centerline }
+import ./lean
 import ./mismatch { Mismatch, Tolerances, check, is_within }
 import ./pavement { Pavement }
 import ./profile { Profile }
@@ -38,10 +40,15 @@ pub data Alignment {
   unapplied: List<Text>,         // The names of its parts that shape the road beside the centerline
 }
 
+pub fn Alignment.banks(self) -> [Bank] {
+  if @pavement is some(pavement) { pavement.banks } else { [] }
+}
+
 pub spec fn Alignment.fits(self, tolerances: Tolerances) -> Bool {
   @centerline.is_smooth(tolerances)
     and (if @profile is some(profile) { profile.is_smooth(tolerances) } else { true })
     and (if @pavement is some(pavement) { pavement.is_smooth(tolerances) } else { true })
+    and (every bank in @banks() { lean.is_acceptable(bank, @centerline, tolerances.gap) })
     and @has_stated_start(tolerances)
     and @has_stated_length(tolerances)
 }
@@ -65,6 +72,7 @@ spec fn Alignment.has_stated_length(self, tolerances: Tolerances) -> Bool {
 pub spec fn Alignment.is_listed_in(self, found: [Mismatch], tolerances: Tolerances) -> Bool {
   @centerline.is_listed_in(found, tolerances)
     and (if @profile is some(profile) { profile.is_listed_in(found, tolerances) } else { true })
+    and lean.are_listed_in(found, @banks(), @centerline, tolerances.gap)
     and if @pavement is some(pavement) { pavement.is_listed_in(found, tolerances) } else { true }
 }
 
@@ -75,6 +83,7 @@ pub fn Alignment.mismatches(self, tolerances: Tolerances) -> List<Mismatch> {
   var found = @centerline.mismatches(tolerances) + @extent_mismatches(tolerances)
   if @profile is some(profile) { found.append(profile.mismatches(tolerances)) }
   if @pavement is some(pavement) { found.append(pavement.mismatches(tolerances)) }
+  found.append(lean.mismatches(@banks(), @centerline, tolerances.gap))
   found
 }
 

@@ -1,6 +1,7 @@
 // One banked curve, which LandXML calls a Superelevation. The road tilts about its centerline.
 //
 // A slope is in percent, outward from the centerline, and is negative where the pavement falls.
+import ./plan { Side }
 import ./stations { Length, Station }
 
 // How steeply the unbanked road falls to each side.
@@ -8,9 +9,6 @@ pub type Crown = F64 where 0.0 <= it <= 20.0, "has to be from 0 to 20"
 
 // How steeply the outside rises where the road is fully banked.
 pub type Rate = F64 where 0.0 < it <= 20.0
-
-// These are as seen when facing higher stations.
-pub type Side = left | right
 
 // The stations at one end of a bank where its outside falls by the crown, is level, and rises by
 // the full rate.

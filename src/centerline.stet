@@ -19,6 +19,12 @@ pub fn Centerline.end_station(self) -> Measure { @segments[@segments.size - 1].e
 
 // A joint's station belongs to the piece that starts there.
 pub fn Centerline.index_at(self, station: Station) -> Size {
+  claim result < @segments.size
+  claim every i in 1..@segments.size {
+    (i <= result) == (nearest_station(@segments[i].start_station) <= station)
+  }
+
+  proof pieces_start_in_order(self)
   @segments[1..].partition_point(later => nearest_station(later.start_station) <= station)
 }
 
@@ -156,6 +162,16 @@ pub spec fn Centerline.is_boundary(self, station: Station) -> Bool {
     or any segment in @segments { station == nearest_station(segment.start_station) }
 }
 
+proof fn pieces_start_in_order(centerline: Centerline) {
+  claim every i, later in centerline.segments {
+    every j in 0..i {
+      nearest_station(centerline.segments[j].start_station) <= nearest_station(later.start_station)
+    }
+  } by {
+    stations.rounding_keeps_order(centerline.segments[j].start_station, later.start_station)
+  }
+}
+
 pub proof fn pieces_start_on_the_road(centerline: Centerline) {
   claim every segment in centerline.segments {
     nearest_station(centerline.start_station())
@@ -197,7 +213,7 @@ pub fn Centerline.curves(self) -> List<Stretch> {
 }
 
 // A piece reaches to where the next one starts, even if the stations jump there.
-fn Centerline.stretch(self, index: Size) -> Stretch {
+pub fn Centerline.stretch(self, index: Size) -> Stretch {
   end = @segments.get(index + 1)?.start_station else @end_station()
   Stretch { start: nearest_station(@segments[index].start_station), end: nearest_station(end) }
 }

@@ -1,10 +1,78 @@
 // A bank keeps one inside from end to end, so it leans any curve that turns the other way outward.
 // That rejects the road if the bank is full there, and otherwise gets a warning.
-import ./bank { Bank, Side }
+import ./bank { Bank }
 import ./centerline { Centerline }
-import ./mismatch { Tolerance, is_within }
-import ./plan { Shape }
-import ./stations { Station, nearest_station }
+import ./mismatch { Mismatch, Tolerance, is_within }
+import ./plan { Shape, Side }
+import ./stations { Station, Stretch, nearest_station }
+
+pub fn mismatches(banks: [Bank], centerline: Centerline, gap: Tolerance) -> List<Mismatch> {
+  claim result.is_empty() == every bank in banks { is_acceptable(bank, centerline, gap) }
+  claim are_listed_in(result, banks, centerline, gap)
+
+  var found = List<Mismatch>()
+  for bank in banks {
+    opposed = first_opposed(bank, bank.entry.full, bank.exit.full, centerline, gap) else continue
+    found.push(Mismatch {
+      kind: :opposed_bank,
+      station: F64(opposed.start),
+      size: F64(opposed.end - opposed.start),
+      allowed: gap,
+      line: bank.line,
+    })
+  }
+
+  found
+}
+
+pub fn warnings(banks: [Bank], centerline: Centerline, gap: Tolerance) -> List<Text> {
+  claim are_warned_of(result, banks, centerline, gap)
+
+  var found = List<Text>()
+  for bank in banks {
+    opposed = first_opposed(bank, bank.start(), bank.end(), centerline, gap) else continue
+    found.push(warning(bank, opposed.start))
+  }
+
+  found
+}
+
+fn warning(bank: Bank, station: Station) -> Text {
+  claim is_warning_of(result, bank)
+
+  "{problem(bank)} from station {station}, where the road turns the other way"
+}
+
+fn problem(bank: Bank) -> Text { "line {bank.line}: <Superelevation> leans a curve outward" }
+
+// Returns the first stretch between `first` and `last` that's longer than `gap`, and is on a piece
+// that turns away from the bank's inside.
+fn first_opposed(
+  bank: Bank,
+  first: Station,
+  last: Station,
+  centerline: Centerline,
+  gap: Tolerance,
+) -> Stretch? {
+  claim (result is none) == every i in 0..centerline.segments.size {
+    not leans_outward(bank, first, last, centerline, i, gap)
+  }
+
+  // Only the pieces under the bank are looked at, so that a road with many of both stays quick.
+  for i in centerline.index_at(first)..centerline.index_at(last) + 1 {
+    invariant every j in 0..i { not leans_outward(bank, first, last, centerline, j, gap) }
+
+    if centerline.segments[i].piece.shape.inside() is some(inside) and inside != bank.inside {
+      piece = centerline.stretch(i)
+      start = max(first, piece.start)
+      end = min(last, piece.end)
+      if end <= start or F64(end - start).round_to(6) <= gap { continue }
+      return Stretch { start, end }
+    }
+  }
+
+  none
+}
 
 // This says again which way a piece turns, so that a slip in the code can't change it too.
 pub spec fn turns_away_from(shape: Shape, side: Side) -> Bool {
@@ -50,7 +118,7 @@ pub spec fn is_acceptable(bank: Bank, centerline: Centerline, gap: Tolerance) ->
   }
 }
 
-pub spec fn needs_warning(bank: Bank, centerline: Centerline, gap: Tolerance) -> Bool {
+spec fn needs_warning(bank: Bank, centerline: Centerline, gap: Tolerance) -> Bool {
   any i in 0..centerline.segments.size {
     leans_outward(bank, bank.entry.normal, bank.exit.normal, centerline, i, gap)
   }
@@ -58,4 +126,28 @@ pub spec fn needs_warning(bank: Bank, centerline: Centerline, gap: Tolerance) ->
 
 pub spec fn is_warning_of(text: Str, bank: Bank) -> Bool { text.starts_with(problem(bank)) }
 
-fn problem(bank: Bank) -> Text { "line {bank.line}: <Superelevation> leans a curve outward" }
+pub spec fn are_warned_of(
+  texts: [Text],
+  banks: [Bank],
+  centerline: Centerline,
+  gap: Tolerance,
+) -> Bool {
+  every bank in banks {
+    if needs_warning(bank, centerline, gap) {
+      any text in texts { is_warning_of(text, bank) }
+    }
+  }
+}
+
+pub spec fn are_listed_in(
+  found: [Mismatch],
+  banks: [Bank],
+  centerline: Centerline,
+  gap: Tolerance,
+) -> Bool {
+  every bank in banks {
+    is_acceptable(bank, centerline, gap) or any mismatch in found {
+      mismatch.kind is :opposed_bank and mismatch.line == bank.line
+    }
+  }
+}

@@ -17,9 +17,11 @@ pub table Kind | quantity: Quantity | wording: Str {
   grade_break  | :grade             | "the grade changes, with no vertical curve,"
   overlap      | :length            | "a vertical curve overruns its neighbor in the profile"
   bank_overlap | :length            | "the <Superelevation> that begins here overlaps another"
+  opposed_bank | :length            | "the <Superelevation> would lean a reverse curve outward, since its full bank overlaps it"
 }
 
-pub data Mismatch { kind: Kind, station: F64, size: F64, allowed: F64 }
+// It has a line in the file if one element is to blame.
+pub data Mismatch { kind: Kind, station: F64, size: F64, allowed: F64, line: Int? = none }
 
 // Sizes are judged to six places, so that the floats' own error can't reject a mismatch that equals
 // its tolerance. A size that isn't a number is never within one.
@@ -71,5 +73,6 @@ pub fn Mismatch.describe(self, length_unit: Str) -> Text {
 
   size = "{@size.without_exponent()}{unit}"
   limit = "{option} allows {@allowed.without_exponent()}{unit}"
-  "station {@station.round_to(4).to_fixed(4)}: {@kind.wording} by {size} ({limit})"
+  problem = "station {@station.round_to(4).to_fixed(4)}: {@kind.wording} by {size} ({limit})"
+  if @line is some(line) { "line {line}: {problem}" } else { problem }
 }

@@ -1,6 +1,7 @@
 // A road seen in cross section: it has its crown, except where a curve is banked.
-import ./bank { Bank, Crown, Side }
+import ./bank { Bank, Crown }
 import ./mismatch { Mismatch, Tolerances, check, is_listed, is_within }
+import ./plan { Side }
 import ./stations { Landmark, Station }
 
 pub type Pavement {

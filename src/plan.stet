@@ -43,6 +43,20 @@ pub fn Shape.is_curved(self) -> Bool {
   }
 }
 
+// These are as seen when facing higher stations.
+pub type Side = left | right
+
+// Returns the side that it turns toward, or none if it's straight.
+pub fn Shape.inside(self) -> Side? {
+  curvature = match self {
+    :line => 0.0
+    :arc(curvature) => curvature
+    :clothoid(first, last) => first + last
+  }
+
+  if curvature > 0.0 { :right } else if curvature < 0.0 { :left } else { none }
+}
+
 pub data Piece { start: Pose, length: F64, shape: Shape }
 
 // Every pose is worked out from the piece's start, and never from an earlier stake, so that no

@@ -1,10 +1,9 @@
 // An alignment whose pieces are known to fit. A table can only be made from one of these.
 import ./alignment { Alignment }
-import ./bank { Side }
 import ./centerline
 import ./lean
 import ./mismatch { Mismatch, Tolerances }
-import ./plan { Point }
+import ./plan { Point, Side }
 import ./stations { Length, Station, nearest_station }
 
 // A distance from the centerline, which is positive to the right when facing higher stations.
@@ -18,10 +17,8 @@ pub type Road { pub readonly alignment: Alignment, pub readonly tolerances: Tole
   claim is_all_there(@alignment, @tolerances)
 
   // No curve is fully banked the wrong way.
-  claim if @alignment.pavement is some(pavement) {
-    every bank in pavement.banks {
-      lean.is_acceptable(bank, @alignment.centerline, @tolerances.gap)
-    }
+  claim every bank in @alignment.banks() {
+    lean.is_acceptable(bank, @alignment.centerline, @tolerances.gap)
   }
 
 // However many pieces there are, and whatever stations they state, they add up to the stated length
@@ -138,14 +135,14 @@ pub proof fn outside_is_never_lower(road: Road, station: Station, inward: Offset
 
 // This goes by the slopes and by the piece that's under them, whatever a bank calls its inside.
 pub proof fn no_curve_leans_unnoticed(road: Road, station: Station, outside: Side, inside: Side) {
-  claim if road.alignment.pavement is some(pavement) {
+  claim if road.warnings() returns warnings and road.alignment.pavement is some(pavement) {
     pieces = road.alignment.centerline
     index = pieces.index_at(station)
     if lean.turns_away_from(pieces.segment_at(station).piece.shape, outside)
         and pavement.slope_at(station, outside) < pavement.slope_at(station, inside) {
       pavement.bank_at(station) is some(bank)
         and if lean.shares_more_than(pieces, index, bank.start(), bank.end(), road.tolerances.gap) {
-          any warning in road.warnings() { lean.is_warning_of(warning, bank) }
+          any warning in warnings { lean.is_warning_of(warning, bank) }
         }
     }
   }
@@ -222,13 +219,7 @@ pub fn Road.warnings(self) -> List<Text> {
   claim if @alignment.pavement is some(pavement) { pavement.is_applied_or_warned_of(result) }
 
   // If a bank leans a curve outward, the user is told which bank.
-  claim if @alignment.pavement is some(pavement) {
-    every bank in pavement.banks {
-      if lean.needs_warning(bank, @alignment.centerline, @tolerances.gap) {
-        any warning in result { lean.is_warning_of(warning, bank) }
-      }
-    }
-  }
+  claim lean.are_warned_of(result, @alignment.banks(), @alignment.centerline, @tolerances.gap)
 
   // If any station on the road has no elevation, the user is told.
   claim every station: Station {
@@ -249,6 +240,7 @@ pub fn Road.warnings(self) -> List<Text> {
 
   var warnings = @alignment.unapplied.map(name => @unapplied_warning(name))
   if @alignment.pavement is some(pavement) { warnings.append(pavement.warnings()) }
+  warnings.append(lean.warnings(@alignment.banks(), @alignment.centerline, @tolerances.gap))
   if @alignment.unit is :unstated { warnings.push("the file doesn't state its units") }
   warnings.append(@alignment.non_designs.map(profile => profile.warning()))
   if @alignment.profile is some(profile) {

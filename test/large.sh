@@ -62,3 +62,27 @@ awk 'BEGIN {
 test "$(wc -l < table.csv)" -eq 1050002
 test "$(grep -c '^99998[0-9]\.' table.csv)" -eq 1
 test "$(grep -c '^99999[0-9]\.' table.csv)" -eq 20
+
+# 100,000 arcs of 10 m that turn right and left in turn, each with a bank that runs 1 m onto the next.
+awk 'BEGIN {
+  print "<LandXML><Units><Metric linearUnit=\"meter\"/></Units><Alignments>"
+  print "<Alignment staStart=\"0\" length=\"1000000\"><CoordGeom>"
+  chord = 2000 * sin(0.005)
+  for (i = 0; i < 100000; i++) {
+    printf "<Curve rot=\"%s\" length=\"10\"><Start>%.6f 0</Start>", i % 2 ? "ccw" : "cw", i * chord
+    printf "<Center>%.6f %.6f</Center>", (i + 0.5) * chord, (i % 2 ? -1000 : 1000) * cos(0.005)
+    printf "<End>%.6f 0</End></Curve>\n", (i + 1) * chord
+  }
+  print "</CoordGeom><Profile><ProfAlign><PVI>0 7</PVI><PVI>1000000 7</PVI></ProfAlign></Profile>"
+  split("BeginRunoutSta BeginRunoffSta FullSuperSta RunoffSta StartofRunoutSta EndofRunoutSta", tags)
+  for (i = 0; i < 100000; i++) {
+    printf "<Superelevation><FullSuperelev>4</FullSuperelev>"
+    for (j = 1; j <= 6; j++) printf "<%s>%d</%s>", tags[j], 10 * i + 5 + j, tags[j]
+    print "</Superelevation>"
+  }
+  print "</Alignment></Alignments></LandXML>"
+}' > winding.xml
+
+"$PROGRAM" winding.xml --crown 2 > table.csv 2> warnings
+test "$(wc -l < warnings)" -eq 99999
+grep -q 'line 200002: <Superelevation> leans a curve outward from station 999990.0000,' warnings

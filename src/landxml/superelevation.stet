@@ -1,7 +1,8 @@
 // Reads an alignment's Superelevations, each of which banks one curve.
-import /src/bank { Bank, Crown, Rate, Side, Transition, are_in_order }
+import /src/bank { Bank, Crown, Rate, Transition, are_in_order }
 import /src/centerline { Centerline }
 import /src/pavement { Pavement }
+import /src/plan { Side }
 import /src/stations { Station, nearest_station }
 import /src/xml { Element }
 import ./values { allow_only, child_number }
@@ -162,15 +163,6 @@ fn find_inside(element: Element, centerline: Centerline, first: Station, last: S
     fail element.error("{middle} off the road")
   }
 
-  curvature = match centerline.segment_at(below).piece.shape {
-    :line => 0.0
-    :arc(curvature) => curvature
-    :clothoid(at_start, at_end) => at_start + at_end
-  }
-
-  if curvature == 0.0 {
-    fail element.error("{middle} on a line, which has no inside")
-  }
-
-  if curvature > 0.0 { :right } else { :left }
+  centerline.segment_at(below).piece.shape.inside()
+    else fail element.error("{middle} on a line, which has no inside")
 }
