@@ -15,6 +15,10 @@ fn rejection(messages: [Str]) -> CommandResult {
   CommandResult { exit_code: 1, stderr: messages.map(message => "stakeout: {message}\n").join("") }
 }
 
+fn unchecked_length(total: Str) -> Text {
+  "stakeout: warning: the alignment states no length, so its length couldn't be checked: its pieces add up to {total}\n"
+}
+
 test "the example's table has its round stations and its landmarks" with scenarios {
   table_text = """
     station_m,offset_m,northing_m,easting_m,azimuth_deg,centerline_elevation_m,point
@@ -378,6 +382,52 @@ test "the pieces' own lengths are added up on a short road too" with scenarios {
   with_tool(() => {
     expect run_command(arguments, input: input) == wrong_length("60.0250", "0.055", "0.05")
     expect run_command("-", input: input.replace("60.055", "60.05")).exit_code == 0
+  })
+}
+
+test "a loop that has lost a turn has a warning, if the alignment states no length" with scenarios {
+  input = """
+    <LandXML version="1.2"><Units><Metric linearUnit="meter"/></Units><Alignments>
+    <Alignment name="A" staStart="0"><CoordGeom>
+    <Line><Start>0 0</Start><End>100 0</End></Line>
+    <Curve rot="cw" radius="20" delta="450"><Start>100 0</Start><Center>100 20</Center><End>120 20</End></Curve>
+    <Line><Start>120 20</Start><End>120 120</End></Line>
+    </CoordGeom>
+    <Profile><ProfAlign name="FG">
+    <PVI>0 0</PVI>
+    <PVI>400 8</PVI>
+    </ProfAlign></Profile>
+    </Alignment></Alignments></LandXML>
+    """
+
+  table_text = """
+    station_m,offset_m,northing_m,easting_m,azimuth_deg,centerline_elevation_m,point
+    0.0000,0.0000,0.0000,0.0000,0.000000,0.0000,BEGIN
+    100.0000,0.0000,100.0000,0.0000,0.000000,2.0000,PC
+    131.4159,0.0000,120.0000,20.0000,90.000000,2.6283,PT
+    200.0000,0.0000,120.0000,88.5841,90.000000,4.0000,
+    231.4159,0.0000,120.0000,120.0000,90.000000,4.6283,END
+    """
+
+  with_tool(() => {
+    expect run_command("- -s 100", input: input)
+      == CommandResult { stdout: table_text + "\n", stderr: unchecked_length("231.4159 m") }
+  })
+}
+
+test "with no stated length, the warning adds up the pieces and not the stations" with scenarios {
+  whole = mill_road.replace(` length="210"`, "")
+  lines = whole.lines()
+  (input, total) = each(
+    (whole, "210.0000 m"),
+    (lines[..8].join("\n") + lines[12..].join("\n"), "160.0000 m"),
+    (whole.replace(`length="35"`, `length="35" staStart="1175.004"`), "210.0000 m"),
+  )
+  with_tool(() => {
+    for arguments in ["-", "- --crown 2"] {
+      outcome = run_command(arguments, input: input)
+      expect (outcome.exit_code, outcome.stderr) == (0, unchecked_length(total))
+    }
   })
 }
 
