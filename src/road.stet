@@ -221,6 +221,12 @@ pub fn Road.warnings(self) -> List<Text> {
   // If a bank leans a curve outward, the user is told which bank.
   claim lean.are_warned_of(result, @alignment.banks(), @alignment.centerline, @tolerances.gap)
 
+  // The pieces add up to a stated length, or else the user is told what they add up to.
+  claim (@alignment.stated_length is not none and is_all_there(@alignment, @tolerances))
+    or result.has(
+      @length_warning(@alignment.centerline.segments.sum(segment => segment.piece.length))
+    )
+
   // If any station on the road has no elevation, the user is told.
   claim every station: Station {
     if @start() <= station <= @end() and @elevation_at(station) is none {
@@ -254,6 +260,11 @@ pub fn Road.warnings(self) -> List<Text> {
   }
 
   warnings
+}
+
+fn Road.length_warning(self, total: F64) -> Text {
+  length = "{total.to_fixed(4)} {@alignment.unit.name_in_text}"
+  "the alignment states no length, so its length couldn't be checked: its pieces add up to {length}"
 }
 
 fn Road.unapplied_warning(self, name: Str) -> Text {
