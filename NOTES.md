@@ -27,6 +27,7 @@
 12. On a curve, neighboring stations are never further apart than my curve spacing.
 13. The curve spacing changes nothing in the row for a station and offset.
 14. No bank leans a curve outward for more than the gap tolerance, unless I'm warned.
+15. I never get a table whose length wasn't checked against a stated one, unless I'm warned.
 
 ## Other rules
 - Directions come from coordinates: a line's Start and End, an arc's Start and Center, and a

@@ -6,6 +6,11 @@ whose pieces don't join smoothly. Build it with `stet build`, which writes tmp/m
 It checks that pieces join, and not that a curve is long enough to drive. Even a vertical curve of
 a millimeter lets any change of grade pass.
 
+**If the alignment states no `length`, a wrong road can look right.** It may have lost its first or
+last piece. An arc with no `length` of its own goes the long way round if its `rot` is wrong, and a
+loop of 450 degrees is staked as 90, since `delta` is ignored. You get the table, and a warning with
+the total of the pieces' lengths. Check that against the plans.
+
     $ tmp/main examples/mill-road.xml --spacing 100 --offset -3.5 --offset 3.5 | head -n 5
     station_m,offset_m,northing_m,easting_m,azimuth_deg,centerline_elevation_m,point
     1000.0000,-3.5000,5003.0311,1998.2500,60.000000,50.0000,BEGIN
@@ -191,6 +196,7 @@ Proved:
   whose `state` says that it isn't a design, unless you named it. A table only goes without a
   profile if the alignment has no design.
 - **You're warned,** before the table:
+  - if the alignment states no length, with the total of its pieces' lengths;
   - if a station on the road has no elevation;
   - if the alignment has a `Superelevation`, `Cant` or `CrossSects` that isn't applied;
   - of each profile that's passed over because it isn't a design, unless you named another;

@@ -103,7 +103,7 @@ fn Alignment.extent_mismatches(self, tolerances: Tolerances) -> List<Mismatch> {
 
   // The stations include each tolerated jump, and those could make up for a missing length.
   if at_end.is_empty() {
-    total = segments.sum(segment => segment.piece.length)
+    total = @centerline.total_length()
     most_allowed = (tolerances.gap * F64(max_length_tolerances)).round_to(6)
     at_end = check(:wrong_length, end, (total - length).abs(), most_allowed)
   }

@@ -17,6 +17,9 @@ pub fn Centerline.start_station(self) -> Measure { @segments[0].start_station }
 
 pub fn Centerline.end_station(self) -> Measure { @segments[@segments.size - 1].end_station }
 
+// Unlike the stations, this leaves out any jumps.
+pub fn Centerline.total_length(self) -> F64 { @segments.sum(segment => segment.piece.length) }
+
 // A joint's station belongs to the piece that starts there.
 pub fn Centerline.index_at(self, station: Station) -> Size {
   claim result < @segments.size

@@ -52,7 +52,8 @@ test "each offset has a row, and a warning stays out of the table" with scenario
   with_tool(() => {
     expect run_command("- -s 500 -o -3.5 -o 12", input: input) == CommandResult {
       stdout: table_text + "\n",
-      stderr: "stakeout: warning: the alignment has no design profile, so the elevations are left empty\n",
+      stderr: unchecked_length("100.0000 ft")
+        + "stakeout: warning: the alignment has no design profile, so the elevations are left empty\n",
     }
   })
 }
@@ -68,7 +69,8 @@ test "points that share a station share its last column" with scenarios {
     """
 
   with_tool(() => {
-    expect run_command("- -s 500", input: input) == CommandResult { stdout: table_text + "\n" }
+    expect run_command("- -s 500", input: input)
+      == CommandResult { stdout: table_text + "\n", stderr: unchecked_length("100.0000 US ft") }
   })
 }
 
@@ -85,6 +87,7 @@ test "every warning is told, and the table is still printed" with scenarios {
     stakeout: warning: <Cant> isn't applied, so every elevation is the centerline's
     stakeout: warning: <CrossSects> isn't applied, so every elevation is the centerline's
     stakeout: warning: the file doesn't state its units
+    stakeout: warning: the alignment states no length, so its length couldn't be checked: its pieces add up to 100.0000 units
     stakeout: warning: the alignment has no design profile, so the elevations are left empty
     """
 
@@ -110,7 +113,8 @@ test "elevations are left empty on both sides of a short profile" with scenarios
   with_tool(() => {
     expect run_command("-", input: input) == CommandResult {
       stdout: table_text + "\n",
-      stderr: "stakeout: warning: the profile only covers stations 1030.0000 to 1070.0000, so other elevations are left empty\n",
+      stderr: unchecked_length("100.0000 m")
+        + "stakeout: warning: the profile only covers stations 1030.0000 to 1070.0000, so other elevations are left empty\n",
     }
   })
 }

@@ -248,6 +248,10 @@ pub fn Road.warnings(self) -> List<Text> {
   if @alignment.pavement is some(pavement) { warnings.append(pavement.warnings()) }
   warnings.append(lean.warnings(@alignment.banks(), @alignment.centerline, @tolerances.gap))
   if @alignment.unit is :unstated { warnings.push("the file doesn't state its units") }
+  if @alignment.stated_length is none {
+    warnings.push(@length_warning(@alignment.centerline.total_length()))
+  }
+
   warnings.append(@alignment.non_designs.map(profile => profile.warning()))
   if @alignment.profile is some(profile) {
     if @elevation_at(@start()) is none or @elevation_at(@end()) is none {

@@ -114,13 +114,20 @@ def run(pieces_xml, begin, profile_xml, arguments, banks_xml=""):
     return subprocess.run(command, input=document, capture_output=True, text=True, timeout=60)
 
 
+def length_warning(pieces):
+    return (
+        "stakeout: warning: the alignment states no length, so its length couldn't be checked:"
+        f" its pieces add up to {sum(piece.length for piece in pieces):.4f} m\n"
+    )
+
+
 def check_table(rng, pieces, end):
     begin = pieces[0].station
     profile_xml, knots = random_profile(rng, begin, end)
     spacing, offset = Decimal(rng.randint(150, 900)) / 10, rng.randint(-2000, 2000) / 100
     arguments = f"-s {spacing} -o 0 -o {offset} --gap-tolerance 1e-5 --angle-tolerance 1e-5"
     done = run([piece.xml(rng) for piece in pieces], begin, profile_xml, arguments)
-    assert (done.returncode, done.stderr) == (0, ""), done.stderr
+    assert (done.returncode, done.stderr) == (0, length_warning(pieces)), done.stderr
     rows = list(csv.reader(done.stdout.splitlines()))[1:]
 
     multiples = range(math.ceil(Decimal(str(begin)) / spacing), math.floor(Decimal(str(end)) / spacing) + 1)
@@ -229,7 +236,8 @@ def check_pavement(rng, pieces, end):
     arguments = f"-s {rng.randint(50, 300) / 10} -o {-width} -o 0 -o {width}"
     plain = run(pieces_xml, begin, profile_xml, arguments, banks_xml)
     done = run(pieces_xml, begin, profile_xml, f"{arguments} --crown {crown}", banks_xml)
-    assert (plain.returncode, done.returncode, done.stderr) == (0, 0, lean_warnings(banks, pieces, end)), done.stderr
+    warnings = lean_warnings(banks, pieces, end) + length_warning(pieces)
+    assert (plain.returncode, done.returncode, done.stderr) == (0, 0, warnings), done.stderr
     plain_rows, rows = (list(csv.reader(table.stdout.splitlines()))[1:] for table in (plain, done))
 
     names = {Fraction(row[0]): row[6].split() for row in plain_rows}
@@ -257,7 +265,7 @@ def check_curve_spacing(rng, pieces, end):
 
     def rows_at(spacings):
         done = run(pieces_xml, begin, profile_xml, f"{spacings} -o -3 -o 4 --crown 2", banks_xml)
-        assert (done.returncode, done.stderr) == (0, lean_warnings(banks, pieces, end)), done.stderr
+        assert (done.returncode, done.stderr) == (0, lean_warnings(banks, pieces, end) + length_warning(pieces)), done.stderr
         return [(Decimal(row[0]), Decimal(row[1]), *row[2:]) for row in csv.reader(done.stdout.splitlines()[1:])]
 
     joints = [Decimal(str(station)) for station in [*(piece.station for piece in pieces), end]]
