@@ -240,6 +240,28 @@ test "unsupported geometry stops the table, and its line is given" with scenario
   })
 }
 
+test "a part that's just outside its alignment stops the table, whatever the options"
+    with scenarios {
+  (end_tag, line) = each(("</Alignment>", 41), ("</Alignments>", 42))
+  (name, element) = each(
+    ("Superelevation", superelevation_of("1030 1050 1090 1135 1175 1195", "6")),
+    ("StaEquation", `<StaEquation staBack="1100" staAhead="1200" staInternal="1100"/>`),
+  )
+  input = mill_road.replace(end_tag, "{end_tag}\n{element}")
+  with_tool(() => {
+    for arguments in [
+      "-",
+      "- --crown 2 -s 100 -o -3.5 -o 3.5",
+      "- --alignment B",
+      "- --profile B",
+    ] {
+      expect run_command(arguments, input: input) == rejection([
+        "line {line}: <{name}> is outside any <Alignment>, and the stakes could be wrong without it",
+      ])
+    }
+  })
+}
+
 test "a wrong command line, or a file that can't be read, exits with 2" with scenarios {
   with_tool(() => {
     expect run_command("x")
