@@ -31,6 +31,11 @@ pub fn read(bytes: [u8], choice: Choice) -> Alignment {
       }
   }
 
+  // No part of a road stands outside the alignments, where it would be skipped.
+  claim if succeeds {
+    xml.parse(bytes, unwanted: ["Surfaces"]) returns root and has_no_loose_part(root)
+  }
+
   // A terrain model can have millions of elements.
   root = xml.parse(bytes, unwanted: ["Surfaces"])
   if root.name != "LandXML" {
@@ -40,6 +45,17 @@ pub fn read(bytes: [u8], choice: Choice) -> Alignment {
   element = choose(grandchildren(root, "Alignments", "Alignment"), choice.alignment, "alignment")
     else fail root.error("has no <Alignment>")
   with_pavement(read_alignment(root, element, choice.profile), element, choice.crown)
+}
+
+spec fn has_no_loose_part(parent: Element) -> Bool {
+  every child in parent.children {
+    match child.name {
+      "Superelevation" | "StaEquation" | "Profile" | "CoordGeom" => false
+      "Line" | "Curve" | "Spiral" => false
+      "Alignments" => has_no_loose_part(child)
+      else => true
+    }
+  }
 }
 
 fn read_alignment(root: Element, element: Element, profile_name: Text?) -> Alignment {

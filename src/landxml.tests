@@ -166,6 +166,25 @@ test "a ProfAlign or a CoordGeom in the wrong place is refused" {
     .starts_with("<CoordGeom> isn't supported")
 }
 
+test "a part of a road is refused in the root or any Alignments, but not in anything else" {
+  name = each("Superelevation", "StaEquation", "Profile", "CoordGeom", "Line", "Curve", "Spiral")
+  (around, is_loose) = each(
+    ("*", true),
+    ("<Alignments>*</Alignments>", true),
+    ("<Parcels><Parcel>*</Parcel></Parcels>", false),
+    ("<Alignment name='B'>*</Alignment>", false),
+    ("<Feature>*</Feature>", false),
+  )
+  tag = each("<Units>", "<Alignment ", "</Alignments>", "</LandXML>")
+  text = document(road("A")).replace(tag, around.replace("*", "<{name}/>") + tag)
+  expect refusal(text, Choice { alignment: "A" })
+    == if is_loose {
+      "<{name}> is outside any <Alignment>, and the stakes could be wrong without it"
+    } else {
+      "accepted"
+    }
+}
+
 test "what only repeats the geometry changes nothing" {
   more = each("<Start>7 7</Start>", "<AlignPIs><AlignPI/></AlignPIs>", "<Feature/>")
   expect read(document(road("A", more)), Choice {}) == read(document(road("A")), Choice {})
