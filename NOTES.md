@@ -84,6 +84,8 @@
   places. A piece's length and radius, and the step between a profile's points, are at least 0.0001.
 - A file with no `Units` gets a warning, and no unit in its column names. One whose `elevationUnit`
   differs from its unit of length is refused, as is one that's both `Metric` and `Imperial`.
+- A part is refused in an `Alignments` that's nested in another too, but not in one that's inside
+  anything else, such as a parcel. That refusal comes before any question of which alignment to use.
 - The `version` of LandXML isn't checked, since anything unknown in the alignment is refused.
 - A point that has both coordinates and a `pntRef` uses its coordinates.
 - A file that isn't UTF-8 or UTF-16 is read as Latin-1, whatever it declares. A name with other

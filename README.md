@@ -131,6 +131,9 @@ you name is used and checked like any other, with a warning of its state if it i
   that turns 180 degrees or more, a curve of type `chord`, a piece with no length, `CircCurve`,
   `StaEquation`, any unknown element or stray text in the alignment, a `Feature` that holds more
   than notes, other units, and a `DOCTYPE`.
+- **Refused outside an alignment, whatever your options:** a `Superelevation`, `StaEquation`,
+  `Profile`, `CoordGeom`, `Line`, `Curve` or `Spiral` that's directly inside `LandXML` or any
+  `Alignments`. You're told its name and line.
 - **Not applied, with a warning:** `Cant` and `CrossSects`, and without `--crown`, `Superelevation`.
 - **Ignored:** `Feature`, ground profiles (`ProfSurf`), the elevations of plan points, and what
   only repeats the geometry: `AlignPIs`, the alignment's own `Start`, a curve's `PI`, and attributes
@@ -167,6 +170,7 @@ Proved:
   and `Spiral` becomes one piece, in order, with its own kind, Start, End, stated station and stated
   length. Each point of the chosen profile is kept, in order, with its own station and elevation.
   The proof doesn't look inside what's ignored or not applied, or a profile that you didn't choose.
+  An accepted file has none of the parts that are listed above as refused outside an alignment.
 - **Neither spacing moves a stake.** Nothing in the row for a station and offset depends on the
   spacing, the curve spacing or your other offsets.
 - **Nor does `--crown`.** It changes no stake's coordinates, azimuth or centerline elevation. With

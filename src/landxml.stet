@@ -19,6 +19,11 @@ pub data BadChoice { message: Text }
 // These don't move the centerline or its profile.
 const beside_centerline: List<Str> = ["Superelevation", "Cant", "CrossSects"]
 
+// These would be skipped if they stood beside an alignment, and not in it.
+const road_parts: List<Str> = [
+  "Superelevation", "StaEquation", "Profile", "CoordGeom", "Line", "Curve", "Spiral",
+]
+
 pub fn read(bytes: [u8], choice: Choice) -> Alignment {
   // The result is read from the alignment that the user chose, or else from the file's only one.
   claim if succeeds {
@@ -42,11 +47,25 @@ pub fn read(bytes: [u8], choice: Choice) -> Alignment {
     fail root.error("is the root element, so this isn't LandXML")
   }
 
+  refuse_loose_parts(root)
   element = choose(grandchildren(root, "Alignments", "Alignment"), choice.alignment, "alignment")
     else fail root.error("has no <Alignment>")
   with_pavement(read_alignment(root, element, choice.profile), element, choice.crown)
 }
 
+fn refuse_loose_parts(parent: Element) {
+  claim succeeds == has_no_loose_part(parent)
+
+  for child in parent.children {
+    if road_parts.has(child.name) {
+      fail child.error("is outside any <Alignment>, and the stakes could be wrong without it")
+    }
+
+    if child.name == "Alignments" { refuse_loose_parts(child) }
+  }
+}
+
+// This spells the names out again, so that a slip in the reader's list can't change it too.
 spec fn has_no_loose_part(parent: Element) -> Bool {
   every child in parent.children {
     match child.name {
