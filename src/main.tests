@@ -480,9 +480,9 @@ fn table_with(elevations: [Str; 3]) -> Text {
     """
 }
 
-fn passed_over(name: Str, state: Str) -> Text {
+fn passed_over(name: Str, state: Str, advice: Str = "--profile can choose it") -> Text {
   problem = "the profile \"{name}\" has the state \"{state}\", so it isn't a design"
-  "stakeout: warning: {problem} and is passed over (--profile can choose it)\n"
+  "stakeout: warning: {problem} and is passed over ({advice})\n"
 }
 
 test "the old road's profile is only staked if it's named" with scenarios {
@@ -542,6 +542,46 @@ test "each profile that's passed over has a warning, unless the user named one" 
       stdout: table_with(["49.0000", "49.5000", "50.0000"]),
       stderr: "stakeout: warning: the profile \"\" has the state \"destroyed\", so it isn't a design, but it's staked as you asked\n",
     }
+  })
+}
+
+test "an old profile that has the design's name has to be renamed before it's used" with scenarios {
+  input = road_with("<Profile>\n{old_road}\n{finished}</Profile>")
+    .replace("OldRoad", "A")
+    .replace("Finished", "A")
+  advice = `rename one of the profiles named "A", on line 3 and line 4`
+  with_tool(() => {
+    expect run_command("- -s 50", input: input) == CommandResult {
+      stdout: table_with(["50.0000", "51.0000", "52.0000"]),
+      stderr: passed_over("A", "existing", "to use it, {advice}"),
+    }
+
+    expect run_command("- --profile A", input: input)
+      == rejection(["line 4: <ProfAlign> has the same name as an earlier profile, so {advice}"])
+  })
+}
+
+// Each is on a line of its own, from line 3.
+fn alignments_named(names: [Str]) -> Text {
+  line = "<CoordGeom><Line><Start>0 0</Start><End>9 0</End></Line></CoordGeom>"
+  alignments = names.map(name => "\n<Alignment name='{name}' staStart='0'>{line}</Alignment>")
+  "<LandXML>\n<Alignments>{alignments.join("</Alignments><Alignments>")}</Alignments></LandXML>"
+}
+
+test "an option is only suggested for the names that aren't shared" with scenarios {
+  advice =
+    `a shared name can't be used, so rename one of the alignments named "A", on line 3 and line 4`
+  twins = alignments_named(["A", "A"])
+  mixed = alignments_named(["A", "A", "B"])
+  (arguments, input, message) = each(
+    ("-", twins, "the file has more than one alignment: {advice}"),
+    ("-", mixed, "choose the alignment with --alignment: the file has \"B\"; {advice}"),
+    ("- --alignment C", twins, "no alignment is named \"C\": {advice}"),
+    ("- --alignment C", mixed, "no alignment is named \"C\": the file has \"B\"; {advice}"),
+  )
+  with_tool(() => {
+    expect run_command(arguments, input: input)
+      == CommandResult { exit_code: 2, stderr: "stakeout: {message}\n" }
   })
 }
 
