@@ -585,6 +585,56 @@ test "an option is only suggested for the names that aren't shared" with scenari
   })
 }
 
+// With few names, two often share one.
+table Name | text: Str {
+  first    | "A"
+  second   | "B"
+  blank    | ""
+}
+
+test "each name in a message can be chosen, or else has advice to rename it and all its lines" (
+  drawn: List<(Name, Bool)>,
+  wanted: Name?,
+  are_profiles: Bool,
+) with scenarios {
+  entries = drawn.first_items(6)
+  profiles = entries.map(((name, is_design)) => {
+    "\n" + (if is_design { finished } else { old_road })
+      .replace("OldRoad", name.text)
+      .replace("Finished", name.text)
+  })
+
+  (option, input) = if are_profiles {
+    ("--profile", road_with("<Profile>{profiles.join("</Profile><Profile>")}</Profile>"))
+  } else {
+    ("--alignment", alignments_named(entries.map(((name, _)) => name.text)))
+  }
+
+  arguments = if wanted is some(name) { "- {option} '{name.text}'" } else { "-" }
+  with_tool(() => {
+    messages = run_command(arguments, input: input).stderr
+    for name in Name.all {
+      lines = List
+        .filled_by(entries.size, i => i)
+        .filter(i => entries[i].0 == name)
+        .map(i => "line {i + 3}")
+      quoted = "\"{name.text}\""
+      if lines.size == 1 {
+        expect run_command("- {option} '{name.text}'", input: input).exit_code == 0
+        expect not messages.contains("named {quoted}")
+      } else if lines.size > 1 {
+        if wanted == name { expect messages.contains(quoted) }
+        for message in messages.lines().filter(message => message.contains(quoted)) {
+          expect message.count(quoted) == 1 and not message.contains("can choose")
+          expect message.contains(
+            "rename one of the {option[2..]}s named {quoted}, on {lines.join(" and ")}"
+          )
+        }
+      }
+    }
+  })
+}
+
 test "a crown adds each stake's slope, and its pavement's elevation if there is one"
     with scenarios {
   table_text = """
