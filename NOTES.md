@@ -52,7 +52,7 @@
   isn't a design.
 - The `state` of an alignment or a piece isn't read, since a repaved road keeps its centerline.
 - With `--profile`, the profiles that weren't named get no warning, whatever their state.
-- `--profile` refuses a name that two profiles share, even if only one of them is a design.
+- A missing `name` counts as an empty one, so two alignments or profiles that have none share it.
 - A change of grade with no parabola is a mismatch, with its own tolerance.
 - Vertical curves may overlap each other, or the profile's ends, by the gap tolerance at most.
 - A vertical curve that reaches less than 0.0001 to either side of its vertex counts as no curve.

@@ -123,6 +123,10 @@ if there's none, the elevations are left empty. A profile that's passed over add
 and its grade breaks don't reject the road. Each gets a warning with its name and state. One that
 you name is used and checked like any other, with a warning of its state if it isn't a design.
 
+`--profile` refuses a name that two of the alignment's profiles share, even if only one is a design,
+and `--alignment` refuses one that two alignments share. Any message about such a name tells you to
+rename one of them, and gives the line of each.
+
 ## What's read, and what's left out
 - **Read:** `Line`, `Curve` and clothoid `Spiral`, with coordinates or a `pntRef`; `PVI`,
   `ParaCurve` and `UnsymParaCurve`; `Superelevation`, with `--crown`; meters, feet and US survey

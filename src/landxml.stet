@@ -3,6 +3,7 @@
 import ./alignment { Alignment, NonDesign, Unit }
 import ./bank { Crown }
 import ./landxml/coord_geom
+import ./landxml/names { Names, name_of }
 import ./landxml/points { NamedPoints }
 import ./landxml/prof_align
 import ./landxml/superelevation
@@ -48,7 +49,8 @@ pub fn read(bytes: [u8], choice: Choice) -> Alignment {
   }
 
   refuse_loose_parts(root)
-  element = choose(grandchildren(root, "Alignments", "Alignment"), choice.alignment, "alignment")
+  alignments = grandchildren(root, "Alignments", "Alignment")
+  element = choose(alignments, choice.alignment, Names("alignment", alignments))
     else fail root.error("has no <Alignment>")
   with_pavement(read_alignment(root, element, choice.profile), element, choice.crown)
 }
@@ -149,7 +151,8 @@ fn read_alignment(root: Element, element: Element, profile_name: Text?) -> Align
   }
 
   values.refuse_hidden_geometry(element)
-  profile = choose(candidate_profiles(element, profile_name), profile_name, "profile")
+  names = Names("profile", grandchildren(element, "Profile", "ProfAlign"))
+  profile = choose(candidate_profiles(element, profile_name), profile_name, names)
   geometry = only_child(element, "CoordGeom")
   stated_start = values.number(element, "staStart")
   Alignment {
@@ -159,7 +162,7 @@ fn read_alignment(root: Element, element: Element, profile_name: Text?) -> Align
     centerline: coord_geom.read_centerline(geometry, stated_start, NamedPoints(root)),
     profile: if profile is some(chosen) { prof_align.read_profile(chosen) } else { none },
     pavement: none,
-    non_designs: non_designs(element, profile_name),
+    non_designs: non_designs(element, profile_name, names),
     unapplied: beside_centerline
       .filter(name => element.children.any(child => child.name == name))
       .map(name => copy name),
@@ -294,7 +297,7 @@ fn candidate_profiles(alignment: Element, wanted: Text?) -> List<Element> {
   found
 }
 
-fn non_designs(alignment: Element, wanted: Text?) -> List<NonDesign> {
+fn non_designs(alignment: Element, wanted: Text?, names: Names) -> List<NonDesign> {
   claim lists_non_designs(result, alignment.children, wanted)
 
   var found = List<NonDesign>()
@@ -306,7 +309,12 @@ fn non_designs(alignment: Element, wanted: Text?) -> List<NonDesign> {
 
       if child.name != "ProfAlign" or (wanted is some(name) and name != name_of(child)) { continue }
       state = non_design_state(child, group) else continue
-      found.push(NonDesign { name: name_of(child), state, is_used: wanted is not none })
+      found.push(NonDesign {
+        name: name_of(child),
+        state,
+        is_used: wanted is not none,
+        rename_advice: names.rename_advice(name_of(child)),
+      })
     }
   }
 
@@ -327,7 +335,7 @@ fn state_of(element: Element) -> Text? {
 }
 
 // Returns none only if there's nothing to choose from, and no name was asked for.
-fn choose(candidates: [Element], wanted: Text?, kind: Str) -> Element? {
+fn choose(candidates: [Element], wanted: Text?, names: Names) -> Element? {
   claim if succeeds {
     if result is some(chosen) {
       is_chosen(chosen, candidates, wanted) and any other in candidates { identical(other, chosen) }
@@ -336,23 +344,22 @@ fn choose(candidates: [Element], wanted: Text?, kind: Str) -> Element? {
     }
   }
 
-  names = candidates.map(candidate => "\"{name_of(candidate)}\"").join(", ")
   name = wanted else {
     if candidates.size <= 1 { return candidates.first() }
-    fail BadChoice { message: "choose the {kind} with --{kind}: the file has {names}" }
+    fail BadChoice { message: names.ask_to_choose(candidates) }
   }
 
   match candidates.filter(candidate => name_of(candidate) == name) {
     [only] => only
-    [_, second, ..] => fail second.error("has the same name as an earlier {kind}")
-    [] => {
-      others = if candidates.is_empty() { "none" } else { names }
-      fail BadChoice { message: "no {kind} is named \"{name}\": the file has {others}" }
+    [_, second, ..] => {
+      advice = names.rename_advice(name) else panic("`names` has each of the candidates")
+      fail second.error("has the same name as an earlier {names.kind}, so {advice}")
+    }
+    [] => fail BadChoice {
+      message: "no {names.kind} is named \"{name}\": {names.offer(candidates)}",
     }
   }
 }
-
-fn name_of(element: Element) -> Str { element.attributes.get("name") else "" }
 
 fn read_unit(root: Element) -> Unit {
   // Wherever the file states a unit of length, it's this one.

@@ -39,7 +39,7 @@ test "one of several alignments has to be chosen, and the others aren't read" {
   expect refusal(text, Choice { alignment: "C" })
     == `no alignment is named "C": the file has "A", "B"`
   expect refusal(document(road("A") + road("A")), Choice { alignment: "A" })
-    == "<Alignment> has the same name as an earlier alignment"
+    == `<Alignment> has the same name as an earlier alignment, so rename one of the alignments named "A", on line 1 and line 1`
 }
 
 test "the chosen alignment has its own pieces and profile, whichever group it's in" {
@@ -128,7 +128,7 @@ test "a profile that's passed over isn't read, even if it has the design's name"
   text = document(road("A", "<Profile>{old_road}{level("A", 1)}</Profile>"))
   expect read(text, Choice {}).profile?.elevation_at(70.0) == 1.0
   expect refusal(text, Choice { profile: "A" })
-    == "<ProfAlign> has the same name as an earlier profile"
+    == `<ProfAlign> has the same name as an earlier profile, so rename one of the profiles named "A", on line 1 and line 1`
 }
 
 test "a part of an alignment is either read, reported or refused" {

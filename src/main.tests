@@ -625,7 +625,8 @@ test "each name in a message can be chosen, or else has advice to rename it and 
       } else if lines.size > 1 {
         if wanted == name { expect messages.contains(quoted) }
         for message in messages.lines().filter(message => message.contains(quoted)) {
-          expect message.count(quoted) == 1 and not message.contains("can choose")
+          advice = message.trim_prefix("stakeout: warning: the profile {quoted} has the state")
+          expect advice.count(quoted) == 1 and not advice.contains("can choose")
           expect message.contains(
             "rename one of the {option[2..]}s named {quoted}, on {lines.join(" and ")}"
           )
