@@ -240,6 +240,30 @@ test "unsupported geometry stops the table, and its line is given" with scenario
   })
 }
 
+test "a refusal or a warning has the same line, whatever the file's line ends" with scenarios {
+  road = mill_road.replace("\n", each("\n", "\r\n", "\r"))
+  last_line = `<Line length="35">`
+  with_tool(() => {
+    expect run_command("-", input: road.replace(last_line, "<Chain/>{last_line}"))
+      == rejection(["line 28: <Chain> isn't supported, and the stakes could be wrong without it"])
+    expect run_command(
+      "- --crown 2",
+      input: road.replace("<Profile>", "<Superelevation/><Profile>"),
+    ).stderr
+      == "stakeout: warning: line 33: <Superelevation> has no stations and no rate, so it leaves the crown as it is\n"
+  })
+}
+
+test "a bare & is reported on its own line, and not on the next tag's" with scenarios {
+  with_tool(() => {
+    expect run_command("-", input: mill_road.replace("</Line>", "</Line> &"))
+      == rejection(["line 12: an & isn't escaped"])
+    project = "<Project name='Mill Road'>Smith &\nSons\n\n</Project>"
+    expect run_command("-", input: mill_road.replace("<Units>", "{project}<Units>"))
+      == rejection(["line 3: an & isn't escaped"])
+  })
+}
+
 test "a part that's just outside its alignment stops the table, whatever the options"
     with scenarios {
   (end_tag, line) = each(("</Alignment>", 41), ("</Alignments>", 42))
