@@ -49,6 +49,63 @@ test "malformed XML is refused, with its line" {
   expect read("<a>".repeat(1000)) == "1: elements nest too deeply"
 }
 
+table Space       | text: Str {
+  line_feed       | "\n"
+  carriage_return | "\r"
+  blank           | " "
+}
+
+// Puts the spaces at each ~, and removes the ^. Returns that text, and the line that the ^ was on.
+fn spread_out(pattern: Str, drawn: [Space]) -> (Text, Int) {
+  text = pattern.replace("~", drawn.map(space => space.text).join(""))
+  before = text.cut('^').0
+  (text.replace("^", ""), 1 + before.count("\n") + before.count("\r") - before.count("\r\n"))
+}
+
+test "an element's line is that of its <, whatever line ends come before it" (drawn: List<Space>) {
+  (text, line) =
+    spread_out("~<?x~?><a ~x='~'>~&#10;&#13;<!--~--><![CDATA[~]]>~^<b~>~</b>~</a>~", drawn)
+  utf16 = concat([[0xff, 0xfe], text.bytes.flat_map(byte => [byte, 0])])
+  expect parse(text).children[0].line == line
+  expect parse(utf16).children[0].line == line
+}
+
+// There's at least one for each of the reader's messages. The ^ marks where the user should look.
+const faults: List<(Str, Str)> = [
+  ("~^b~<a/>", "expected an XML element"),
+  ("~^<!DOCTYPE~ a><a/>", "a DOCTYPE isn't supported"),
+  ("<a/>~^<b/>~", "there's more after the root element"),
+  ("<a>~^<b>~", "<b> is never closed"),
+  ("<a>~^< ~b/></a>", "expected a name"),
+  ("<a>~^</b~>", "expected </a>"),
+  ("<a><b>~</b^~</a>", "expected </b>"),
+  ("<a ~x='1'^~", "expected > to end <a>"),
+  ("<a ~x='1'^~<b/></a>", "expected > to end <a>"),
+  ("<a ~/^ ~>", "expected > to end <a>"),
+  ("<a x='1' ~^x~='2'/>", "the attribute x is given twice"),
+  ("<a ~x^~/>", "expected = after x"),
+  ("<a ~x~=^~/>", "expected a quoted value for x"),
+  ("<a x=~^'1~/>", "a closing ' is missing"),
+  ("<a x='1>~^<b~ y='2'/></a>", "the value of x contains a <"),
+  ("<a>~^<!--~</a>", "a closing --> is missing"),
+  ("<a>~^<?x~<?y?></a>", "a closing ?> is missing before the next <?"),
+  ("<a>~é&lt;~^&~</a>", "an & isn't escaped"),
+  ("<a>~&lt;~^&b~;~</a>", "an & starts an unknown entity"),
+  ("<a x='~&lt;~^&~'/>", "an & isn't escaped"),
+  ("<a x='~^&b;~'/>", "an & starts an unknown entity"),
+]
+
+test "each fault is reported on its own line, whatever line ends surround it" (drawn: List<Space>) {
+  for (pattern, message) in faults {
+    (text, line) = spread_out(pattern, drawn)
+    expected = "{line}: {message}"
+    expect read(text).first_bytes(expected.size) == expected
+  }
+
+  (deep, last_line) = spread_out("<a>".repeat(200) + "~^<a~>", drawn)
+  expect read(deep) == "{last_line}: elements nest too deeply"
+}
+
 test "a document that's cut short is never accepted" {
   whole = `<?xml?><a x="&lt;"><!-- c --><b>1</b><![CDATA[2]]><c/></a>`.bytes
   expect parse(whole[..each(0..whole.size)]) fails Error { .. }
