@@ -28,6 +28,7 @@
 13. The curve spacing changes nothing in the row for a station and offset.
 14. No bank leans a curve outward for more than the gap tolerance, unless I'm warned.
 15. I never get a table whose length wasn't checked against a stated one, unless I'm warned.
+16. A line number in a message is where I find that thing in the file, whatever its line ends.
 
 ## Other rules
 - Directions come from coordinates: a line's Start and End, an arc's Start and Center, and a
@@ -90,6 +91,8 @@
 - A point that has both coordinates and a `pntRef` uses its coordinates.
 - A file that isn't UTF-8 or UTF-16 is read as Latin-1, whatever it declares. A name with other
   characters, such as Windows-1252's dash, can only be chosen once the file is saved as UTF-8.
+- An element's line is that of its `<`. What's missing from a tag, such as its `>`, is reported on
+  the line of the tag's last part, and a `<` in a value on the line of the `<`.
 - XML that nests more than 200 deep is refused.
 - A comment, a processing instruction or a CDATA section is refused if it holds the start of another
   of its kind, even where XML allows that, since it has probably lost its end.

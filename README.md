@@ -40,6 +40,8 @@ Lengths are in the file's own unit, and `-` reads standard input. The exit code 
 1 for a rejected file, and 2 for a wrong command line or a file that can't be opened. It's 101
 if the table can't be written, as on a full disk, and 141 if a pipe's reader has gone.
 
+In a message's line number, LF, CR LF and a lone CR each count as one line end.
+
 ## The table
 The azimuth is in decimal degrees, clockwise from grid north. **Without `--crown`, the elevation is
 the centerline's at every offset:** no cross slope is applied. These points are staked at any
@@ -218,7 +220,7 @@ Only tested:
   Fresnel integrals.
 - Reading the XML, which is also tried on generated documents, and reading its numbers and points.
   That includes a piece's direction, radius and side, its length if it states none, and the length
-  of a vertical curve.
+  of a vertical curve, and the line that each element or fault is on.
 - That geometry is refused inside a `Feature`, a curve's `PI` or the alignment's `Start`, and where
   it has turned into text.
 - That a valid file is read and not refused, and the refusals that go by an attribute or a number,

@@ -22,7 +22,7 @@ pub fn Element.error(self, problem: Str) -> Error {
 // To save memory, an element whose name is in `unwanted` is checked, but kept with no children.
 pub fn parse(bytes: [u8], unwanted: [Str] = []) -> Element {
   text = decode(bytes)
-  var reader = Reader { input: scan.new(text), lines: scan.LineIndex.new(text), unwanted }
+  var reader = Reader { input: scan.new(text), line_ends: find_line_ends(text), unwanted }
   reader.skip_outside_root()
   if reader.input.eat("<!DOCTYPE") { fail reader.error("a DOCTYPE isn't supported") }
   if not reader.input.eat("<") { fail reader.error("expected an XML element") }
@@ -46,6 +46,16 @@ fn decode(bytes: [u8]) -> Text {
   }
 }
 
+// LF, CR LF and a lone CR each end one line. scan.LineIndex only knows LF.
+fn find_line_ends(text: [u8]) -> List<Int> {
+  var offsets = List<Int>()
+  for at, byte in text {
+    if byte == '\n' or (byte == '\r' and text.get(at + 1) is not some('\n')) { offsets.push(at) }
+  }
+
+  offsets
+}
+
 const spaces = ascii_set(" \t\r\n")
 
 fn is_name_char(c: Char) -> Bool {
@@ -55,14 +65,25 @@ fn is_name_char(c: Char) -> Bool {
 // `root_prefix` includes its colon, and is none until the root's name has been read.
 type Reader {
   input: scan.Scanner,
-  lines: scan.LineIndex,
+  line_ends: List<Int>,
   unwanted: [Str],
   root_prefix: Text? = none,
 }
 
-fn Reader.line(self) -> Int { @lines.line_at(@input.offset()) }
+fn Reader.line_at(self, offset: Int) -> Int { 1 + @line_ends.partition_point(end => end < offset) }
 
-fn Reader.error(self, message: Str) -> Error { Error { line: @line(), message } }
+fn Reader.line(self) -> Int { @line_at(@input.offset()) }
+
+fn Reader.error_at(self, offset: Int, message: Str) -> Error {
+  Error { line: @line_at(offset), message }
+}
+
+fn Reader.error(self, message: Str) -> Error { @error_at(@input.offset(), message) }
+
+// What's missing from a tag belongs right after its last part, and not where the spaces end.
+fn Reader.missing(self, what: Str) -> Error {
+  @error_at(@input.text_since(0).trim_end().size, "expected {what}")
+}
 
 fn Reader.skip_outside_root(edit self) {
   loop {
@@ -110,13 +131,15 @@ fn Reader.read_element(edit self, is_wanted: Bool) -> Element {
   line = @line()
   tag = @read_name()
   var element = Element { name: @local_name(tag), line, attributes: @read_attributes() }
-  if @input.eat("/>") { return element }
-  if not @input.eat(">") { fail @error("expected > to end <{tag}>") }
+  is_empty = @input.eat("/")
+  if not @input.eat(">") { fail @missing("> to end <{tag}>") }
+  if is_empty { return element }
 
   keeps_children = is_wanted and not @unwanted.has(element.name)
   loop {
+    start = @input.offset()
     text = copy @input.eat_until('<')
-    element.text.add(@unescape(text))
+    element.text.add(@unescape(text, start))
     if @input.is_at_end() { fail element.error("is never closed") }
     if @input.eat("</") { break }
     if @skip_comment_or_instruction() { continue }
@@ -128,7 +151,7 @@ fn Reader.read_element(edit self, is_wanted: Bool) -> Element {
     }
   }
 
-  if @read_name() != tag or not @input.eat_token(">") { fail @error("expected </{tag}>") }
+  if @read_name() != tag or not @input.eat_token(">") { fail @missing("</{tag}>") }
   element
 }
 
@@ -142,32 +165,38 @@ fn Reader.read_attributes(edit self) -> Map<Text, Text> {
   var attributes = Map<Text, Text>()
   loop {
     @input.skip_while(spaces)
-    if @input.peek_byte() is none | some('/' | '>') { return attributes }
+    if @input.peek_byte() is none | some('/' | '>' | '<') { return attributes }
     name = @read_name()
     if attributes.has(name) { fail @error("the attribute {name} is given twice") }
-    if not @input.eat_token("=") { fail @error("expected = after {name}") }
+    if not @input.eat_token("=") { fail @missing("= after {name}") }
     quote = if @input.eat_token("\"") {
       "\""
     } else if @input.eat_token("'") {
       "'"
     } else {
-      fail @error("expected a quoted value for {name}")
+      fail @missing("a quoted value for {name}")
     }
 
+    start = @input.offset()
     value = @read_through(quote)
 
     // Otherwise a lost quote could swallow the elements that follow it.
-    if value.has('<') { fail @error("the value of {name} contains a <") }
-    attributes[name] = @unescape(value)
+    if value.find('<') is some(at) {
+      fail @error_at(start + at, "the value of {name} contains a <")
+    }
+
+    attributes[name] = @unescape(value, start)
   }
 }
 
-fn Reader.unescape(self, escaped: Str) -> Text {
+// `start` is the offset of `escaped` in the document.
+fn Reader.unescape(self, escaped: Str, start: Int) -> Text {
   var text = "", rest = escaped
   while rest.cut('&') is (before, some(reference)) {
-    (name, some(after)) = reference.cut(';') else fail @error("an & isn't escaped")
+    at = start + escaped.size - rest.size + before.size
+    (name, some(after)) = reference.cut(';') else fail @error_at(at, "an & isn't escaped")
     text.add(before)
-    text.push_char(referenced_char(name) else fail @error("an & starts an unknown entity"))
+    text.push_char(referenced_char(name) else fail @error_at(at, "an & starts an unknown entity"))
     rest = after
   }
 
