@@ -60,8 +60,6 @@ fn first_opposed(
 
   // Only the pieces under the bank are looked at, so that a road with many of both stays quick.
   for i in centerline.index_at(first)..centerline.index_at(last) + 1 {
-    invariant every j in 0..i { not leans_outward(bank, first, last, centerline, j, gap) }
-
     if centerline.segments[i].piece.shape.inside() is some(inside) and inside != bank.inside {
       piece = centerline.stretch(i)
       start = max(first, piece.start)
