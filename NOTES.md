@@ -1,9 +1,12 @@
 # Notes
 
-## Open question
+## Open questions
 - Should a bank's shares of neighboring opposed pieces be added up? Each piece is judged alone, as
   the ticket words it. That only shows if a piece is no longer than the gap tolerance: at a
   tolerance of 1, a bank that covers 0.8 of each of two such pieces gets no warning.
+- Should a part be refused in an `Alignments` that's itself inside something else, such as a parcel?
+  It's ignored, since no alignment is read from there. One in an `Alignments` that's nested in
+  another is refused.
 
 ## Rules that must always hold
 1. I never get a table for a road whose pieces miss each other, or differ in direction, by more
@@ -85,8 +88,7 @@
   places. A piece's length and radius, and the step between a profile's points, are at least 0.0001.
 - A file with no `Units` gets a warning, and no unit in its column names. One whose `elevationUnit`
   differs from its unit of length is refused, as is one that's both `Metric` and `Imperial`.
-- A part is refused in an `Alignments` that's nested in another too, but not in one that's inside
-  anything else, such as a parcel. That refusal comes before any question of which alignment to use.
+- A part that's outside its alignment is refused before any question of which alignment to use.
 - The `version` of LandXML isn't checked, since anything unknown in the alignment is refused.
 - A point that has both coordinates and a `pntRef` uses its coordinates.
 - A file that isn't UTF-8 or UTF-16 is read as Latin-1, whatever it declares. A name with other

@@ -139,7 +139,8 @@ rename one of them, and gives the line of each.
   than notes, other units, and a `DOCTYPE`.
 - **Refused outside an alignment, whatever your options:** a `Superelevation`, `StaEquation`,
   `Profile`, `CoordGeom`, `Line`, `Curve` or `Spiral` that's directly inside `LandXML` or any
-  `Alignments`. You're told its name and line.
+  `Alignments`. You're told its name and line. An `Alignments` that's inside something else, such as
+  a parcel, is ignored with the rest of that.
 - **Not applied, with a warning:** `Cant` and `CrossSects`, and without `--crown`, `Superelevation`.
 - **Ignored:** `Feature`, ground profiles (`ProfSurf`), the elevations of plan points, and what
   only repeats the geometry: `AlignPIs`, the alignment's own `Start`, a curve's `PI`, and attributes
