@@ -1,4 +1,5 @@
 import ./mismatch { Kind, Tolerances }
+import ./samples { document, road_of_lines }
 import ./stations
 
 const geometry = "<CoordGeom><Line><Start>0 0</Start><End>100 0</End></Line></CoordGeom>"
@@ -9,10 +10,6 @@ fn road(name: Str, more: Str = "") -> Text {
 
 fn level(name: Str, elevation: Int) -> Text {
   "<ProfAlign name='{name}'><PVI>50 {elevation}</PVI><PVI>150 {elevation}</PVI></ProfAlign>"
-}
-
-fn document(roads: Str, units: Str = "<Metric linearUnit='meter'/>") -> Text {
-  "<LandXML version='1.2'><Units>{units}</Units><Alignments>{roads}</Alignments></LandXML>"
 }
 
 fn refusal(text: Str, choice: Choice = Choice {}) -> Text {
@@ -223,17 +220,6 @@ test "the first piece may start within the gap tolerance of the alignment, on ei
     == [(:station_jump, 50.0, 0.0051)]
 }
 
-// A road that's 100 long, in `count` equal lines.
-fn road_in_pieces(count: Int, stated_length: F64) -> Text {
-  step = 100 / count
-  lines = List.filled_by(count, i => {
-    "<Line><Start>{i * step} 0</Start><End>{(i + 1) * step} 0</End></Line>"
-  })
-
-  pieces = "<CoordGeom>{lines.join("")}</CoordGeom>"
-  document("<Alignment staStart='50' length='{stated_length}'>{pieces}</Alignment>")
-}
-
 test "the stated length may be out by the gap tolerance for each piece, up to ten" {
   (count, allowed, too_much) = each(
     (1, 0.005, 0.0051),
@@ -243,8 +229,9 @@ test "the stated length may be out by the gap tolerance for each piece, up to te
     (100, 0.05, 0.0501),
   )
   side = each(1.0, -1.0)
-  expect problems(road_in_pieces(count, 100.0 + side * allowed)) == []
-  expect problems(road_in_pieces(count, 100.0 + side * too_much))
+  step = 100 / count
+  expect problems(road_of_lines(count, 100.0 + side * allowed, step, first_station: 50)) == []
+  expect problems(road_of_lines(count, 100.0 + side * too_much, step, first_station: 50))
     == [(:wrong_length, 150.0, too_much)]
 }
 
@@ -257,7 +244,7 @@ test "with jumps in the stations, the pieces' own lengths may be out by ten tole
   // The last piece's station jumps toward the stated length, so the stations alone would pass.
   last = "<Start>{100 - step} 0"
   jump = side * 0.005
-  text = road_in_pieces(count, 100.0 + side * miss)
+  text = road_of_lines(count, 100.0 + side * miss, step, first_station: 50)
     .replace("<Line>{last}", "<Line staStart='{F64(150 - step) + jump}'>{last}")
   expect problems(text).map(((kind, _, size)) => (kind, size))
     == if miss == 0.05 { [] } else { [(:wrong_length, 0.0501)] }

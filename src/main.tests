@@ -1,8 +1,8 @@
 // These tests run the real main on a simulated machine.
 import server/scenarios { CommandResult, run_command, start_command }
 import ./samples {
-  profile_of, reverse_curves, right_then_left, right_turn, road_of_lines, straight_road,
-  superelevation_of,
+  document, feet, profile_of, reverse_curves, right_then_left, right_turn, road_file, road_of_lines,
+  straight_road, superelevation_of, survey_feet,
 }
 
 const mill_road: Str = embed "../examples/mill-road.xml"
@@ -48,7 +48,7 @@ test "each offset has a row, and a warning stays out of the table" with scenario
     1105.0000,12.0000,488.0000,300.0000,90.000000,,END
     """
 
-  input = straight_road().replace("Metric", "Imperial").replace("meter", "foot")
+  input = straight_road(units: feet)
   with_tool(() => {
     expect run_command("- -s 500 -o -3.5 -o 12", input: input) == CommandResult {
       stdout: table_text + "\n",
@@ -60,8 +60,7 @@ test "each offset has a row, and a warning stays out of the table" with scenario
 
 test "points that share a station share its last column" with scenarios {
   points = "<PVI>0 1</PVI><ParaCurve length='200'>1005 1</ParaCurve><PVI>2000 1</PVI>"
-  input =
-    straight_road(profile_of(points)).replace("Metric", "Imperial").replace("meter", "USSurveyFoot")
+  input = straight_road(profile_of(points), survey_feet)
   table_text = """
     station_usft,offset_usft,northing_usft,easting_usft,azimuth_deg,centerline_elevation_usft,point
     1005.0000,0.0000,500.0000,200.0000,90.000000,1.0000,BEGIN
@@ -183,12 +182,7 @@ test "every kind of mismatch is told at once, by station and in the file's unit"
     <PVI>1005 10</PVI><ParaCurve length="60">1025 11</ParaCurve><PVI>1125 11</PVI><PVI>1205 13</PVI>
     """
 
-  input = """
-    <LandXML><Units><Imperial linearUnit="USSurveyFoot"/></Units><Alignments>
-    <Alignment staStart="1005" length="190"><CoordGeom>{pieces}</CoordGeom>{profile_of(points)}
-    </Alignment></Alignments></LandXML>
-    """
-
+  input = road_file("staStart='1005' length='190'", pieces, profile_of(points), survey_feet)
   gap_limit = "US ft (--gap-tolerance allows 0.005 US ft)"
   with_tool(() => {
     expect run_command("-", input: input) == rejection([
@@ -436,20 +430,14 @@ test "the pieces' own lengths are added up on a short road too" with scenarios {
 }
 
 test "a loop that has lost a turn has a warning, if the alignment states no length" with scenarios {
-  input = """
-    <LandXML version="1.2"><Units><Metric linearUnit="meter"/></Units><Alignments>
-    <Alignment name="A" staStart="0"><CoordGeom>
+  pieces = """
     <Line><Start>0 0</Start><End>100 0</End></Line>
     <Curve rot="cw" radius="20" delta="450"><Start>100 0</Start><Center>100 20</Center><End>120 20</End></Curve>
     <Line><Start>120 20</Start><End>120 120</End></Line>
-    </CoordGeom>
-    <Profile><ProfAlign name="FG">
-    <PVI>0 0</PVI>
-    <PVI>400 8</PVI>
-    </ProfAlign></Profile>
-    </Alignment></Alignments></LandXML>
     """
 
+  profile = profile_of("<PVI>0 0</PVI><PVI>400 8</PVI>")
+  input = road_file("staStart='0'", pieces, profile)
   table_text = """
     station_m,offset_m,northing_m,easting_m,azimuth_deg,centerline_elevation_m,point
     0.0000,0.0000,0.0000,0.0000,0.000000,0.0000,BEGIN
@@ -486,12 +474,8 @@ const old_road =
 
 const finished = "<ProfAlign name='Finished'><PVI>0 50</PVI><PVI>100 52</PVI></ProfAlign>"
 
-// A line from station 0 to 100, with these profiles.
-fn road_with(profiles: Str) -> Text {
-  road_of_lines(1, 100.0)
-    .replace("<End>10 0", "<End>100 0")
-    .replace("</CoordGeom>", "</CoordGeom>{profiles}")
-}
+// A line from station 0 to 100, with `more` inside its Alignment, from line 2.
+fn road_with(more: Str) -> Text { road_of_lines(1, 100.0, step: 100, more: more) }
 
 // The table of such a road at a spacing of 50.
 fn table_with(elevations: [Str; 3]) -> Text {
@@ -589,7 +573,7 @@ test "an old profile that has the design's name has to be renamed before it's us
 fn alignments_named(names: [Str]) -> Text {
   line = "<CoordGeom><Line><Start>0 0</Start><End>9 0</End></Line></CoordGeom>"
   alignments = names.map(name => "\n<Alignment name='{name}' staStart='0'>{line}</Alignment>")
-  "<LandXML>\n<Alignments>{alignments.join("</Alignments><Alignments>")}</Alignments></LandXML>"
+  document("\n" + alignments.join("</Alignments><Alignments>"))
 }
 
 test "an option is only suggested for the names that aren't shared" with scenarios {
@@ -813,7 +797,7 @@ test "an overlap of two banks is listed with the other mismatches" with scenario
   with_tool(() => {
     expect run_command("- --crown 2", input: input)
       == rejection([overlap, "the alignment is rejected"])
-    expect run_command("- --crown 2", input: input.replace(`length="200"`, `length="201"`))
+    expect run_command("- --crown 2", input: input.replace("length='200'", "length='201'"))
       == rejection([
         overlap,
         "station 200.0000: the pieces' total length differs from the alignment's by 1 m (--gap-tolerance allows 0.01 m)",
@@ -1028,20 +1012,14 @@ test "a curve spacing changes no row, and leaves no wider gap on a curve" (
 fn station_of(row: Str) -> F64 { row.cut(',').0.to_float() else panic("a row has a station") }
 
 test "an arc is staked at the curve spacing, and its lines at the usual one" with scenarios {
-  input = """
-    <LandXML version="1.2"><Units><Metric linearUnit="meter"/></Units><Alignments>
-    <Alignment name="A" staStart="0" length="90"><CoordGeom>
+  pieces = """
     <Line length="33"><Start>5000 2000</Start><End>5028.578838325 2016.500000000</End></Line>
     <Curve rot="cw" length="29" radius="100"><Start>5028.578838325 2016.500000000</Start><Center>4978.578838325 2103.102540378</Center><End>5051.255221221 2034.413797712</End></Curve>
     <Line length="28"><Start>5051.255221221 2034.413797712</Start><End>5070.488069168 2054.763184923</End></Line>
-    </CoordGeom>
-    <Profile><ProfAlign name="FG">
-    <PVI>0 50</PVI>
-    <PVI>90 51.800000000</PVI>
-    </ProfAlign></Profile>
-    </Alignment></Alignments></LandXML>
     """
 
+  profile = profile_of("<PVI>0 50</PVI><PVI>90 51.8</PVI>")
+  input = road_file("staStart='0' length='90'", pieces, profile)
   table_text = """
     station_m,offset_m,northing_m,easting_m,azimuth_deg,centerline_elevation_m,point
     0.0000,0.0000,5000.0000,2000.0000,30.000000,50.0000,BEGIN
@@ -1066,23 +1044,17 @@ test "an arc is staked at the curve spacing, and its lines at the usual one" wit
 
 test "a curve's stations have each offset and the pavement, and share a named point's rows"
     with scenarios {
-  input = """
-    <LandXML version="1.2"><Units><Metric linearUnit="meter"/></Units><Alignments>
-    <Alignment name="A" staStart="1000" length="180"><CoordGeom>
+  pieces = """
     <Line length="50"><Start>5000 2000</Start><End>5043.301270189 2025</End></Line>
     <Spiral spiType="clothoid" rot="ccw" length="30" radiusStart="INF" radiusEnd="250"><Start>5043.301270189 2025</Start><PI>5060.625045544 2035.001886364</PI><End>5069.572603653 2039.475119258</End></Spiral>
     <Curve rot="ccw" length="25" radius="250"><Start>5069.572603653 2039.475119258</Start><Center>5181.365082914 1815.862862034</Center><End>5092.455076045 2049.518614539</End></Curve>
     <Spiral spiType="clothoid" rot="ccw" length="30" radiusStart="250" radiusEnd="INF"><Start>5092.455076045 2049.518614539</Start><PI>5101.804511756 2053.076234603</PI><End>5120.893447829 2059.056489029</End></Spiral>
     <Line length="45"><Start>5120.893447829 2059.056489029</Start><End>5163.835453566 2072.509523754</End></Line>
-    </CoordGeom>
-    <Superelevation><BeginRunoutSta>1030</BeginRunoutSta><BeginRunoffSta>1050</BeginRunoffSta><FullSuperSta>1080</FullSuperSta><FullSuperelev>6</FullSuperelev><RunoffSta>1105</RunoffSta><StartofRunoutSta>1135</StartofRunoutSta><EndofRunoutSta>1155</EndofRunoutSta></Superelevation>
-    <Profile><ProfAlign name="FG">
-    <PVI>1000 50</PVI>
-    <PVI>1180 53.600000000</PVI>
-    </ProfAlign></Profile>
-    </Alignment></Alignments></LandXML>
     """
 
+  profile = profile_of("<PVI>1000 50</PVI><PVI>1180 53.6</PVI>")
+  bank = superelevation_of("1030 1050 1080 1105 1135 1155", "6")
+  input = road_file("staStart='1000' length='180'", pieces, bank + profile)
   table_text = """
     station_m,offset_m,northing_m,easting_m,azimuth_deg,centerline_elevation_m,cross_slope_pct,pavement_elevation_m,point
     1000.0000,-3.5000,5001.7500,1996.9689,30.000000,50.0000,-2.0000,49.9300,BEGIN
@@ -1128,19 +1100,13 @@ test "a curve's stations have each offset and the pavement, and share a named po
 }
 
 test "a road can begin and end on curves, and its stations can be negative" with scenarios {
-  input = """
-    <LandXML version="1.2"><Units><Imperial linearUnit="foot"/></Units><Alignments>
-    <Alignment name="A" staStart="-30" length="83"><CoordGeom>
+  pieces = """
     <Curve rot="cw" length="42" radius="300"><Start>5000 2000</Start><Center>4850 2259.807621135</Center><End>5034.786764093 2023.473425946</End></Curve>
     <Curve rot="ccw" length="41" radius="400"><Start>5034.786764093 2023.473425946</Start><Center>5281.169116218 1708.361165693</Center><End>5068.322388089 2047.029543793</End></Curve>
-    </CoordGeom>
-    <Profile><ProfAlign name="FG">
-    <PVI>-30 50</PVI>
-    <PVI>53 51.660000000</PVI>
-    </ProfAlign></Profile>
-    </Alignment></Alignments></LandXML>
     """
 
+  profile = profile_of("<PVI>-30 50</PVI><PVI>53 51.66</PVI>")
+  input = road_file("staStart='-30' length='83'", pieces, profile, feet)
   table_text = """
     station_ft,offset_ft,northing_ft,easting_ft,azimuth_deg,centerline_elevation_ft,point
     -30.0000,0.0000,5000.0000,2000.0000,30.000000,50.0000,BEGIN
@@ -1162,21 +1128,14 @@ test "a road can begin and end on curves, and its stations can be negative" with
 }
 
 test "neither a vertical curve nor an arc that holds no multiple gains a stake" with scenarios {
-  input = """
-    <LandXML version="1.2"><Units><Metric linearUnit="meter"/></Units><Alignments>
-    <Alignment name="A" staStart="0" length="80"><CoordGeom>
+  pieces = """
     <Line length="41"><Start>5000 2000</Start><End>5035.507041555 2020.500000000</End></Line>
     <Curve rot="cw" length="3" radius="500"><Start>5035.507041555 2020.500000000</Start><Center>4785.507041555 2453.512701892</Center><End>5038.100602192 2022.007785205</End></Curve>
     <Line length="36"><Start>5038.100602192 2022.007785205</Start><End>5069.168956193 2040.194521571</End></Line>
-    </CoordGeom>
-    <Profile><ProfAlign name="FG">
-    <PVI>0 50</PVI>
-    <ParaCurve length="50">40 50.800000000</ParaCurve>
-    <PVI>80 50</PVI>
-    </ProfAlign></Profile>
-    </Alignment></Alignments></LandXML>
     """
 
+  profile = profile_of("<PVI>0 50</PVI><ParaCurve length='50'>40 50.8</ParaCurve><PVI>80 50</PVI>")
+  input = road_file("staStart='0' length='80'", pieces, profile)
   table_text = """
     station_m,offset_m,northing_m,easting_m,azimuth_deg,centerline_elevation_m,point
     0.0000,0.0000,5000.0000,2000.0000,30.000000,50.0000,BEGIN
@@ -1198,20 +1157,14 @@ test "neither a vertical curve nor an arc that holds no multiple gains a stake" 
 
 test "a spiral whose radii are both INF is staked as a line, but its joints keep their names"
     with scenarios {
-  input = """
-    <LandXML version="1.2"><Units><Metric linearUnit="meter"/></Units><Alignments>
-    <Alignment name="A" staStart="0" length="45"><CoordGeom>
+  pieces = """
     <Line length="12"><Start>5000 2000</Start><End>5012 2000</End></Line>
     <Spiral spiType="clothoid" rot="cw" length="21" radiusStart="INF" radiusEnd="INF"><Start>5012 2000</Start><PI>5026 2000</PI><End>5033 2000</End></Spiral>
     <Curve rot="cw" length="12" radius="100"><Start>5033 2000</Start><Center>5033 2100</Center><End>5044.971220729 2000.719136415</End></Curve>
-    </CoordGeom>
-    <Profile><ProfAlign name="FG">
-    <PVI>0 50</PVI>
-    <PVI>45 50.900000000</PVI>
-    </ProfAlign></Profile>
-    </Alignment></Alignments></LandXML>
     """
 
+  profile = profile_of("<PVI>0 50</PVI><PVI>45 50.9</PVI>")
+  input = road_file("staStart='0' length='45'", pieces, profile)
   table_text = """
     station_m,offset_m,northing_m,easting_m,azimuth_deg,centerline_elevation_m,point
     0.0000,0.0000,5000.0000,2000.0000,0.000000,50.0000,BEGIN
