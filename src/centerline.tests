@@ -1,6 +1,4 @@
-import ./mismatch { Kind }
-
-const tolerances = Tolerances { gap: 0.005, angle: 0.01, grade: 0.01 }
+import ./mismatch { Kind, default_tolerances, outlines }
 
 fn segment_from(start: Pose, station: F64, shape: Shape) -> Segment {
   piece = Piece { start, length: 100.0, shape }
@@ -35,7 +33,7 @@ fn two_lines(second: Pose, station: F64 = 100.0) -> Centerline {
 }
 
 fn problems(centerline: Centerline) -> List<(Kind, F64, F64)> {
-  centerline.mismatches(tolerances).map(found => (found.kind, found.station, found.size))
+  outlines(centerline.mismatches(default_tolerances))
 }
 
 test "a mismatch has its kind, station and size" {

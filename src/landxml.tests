@@ -1,4 +1,4 @@
-import ./mismatch { Kind, Tolerances }
+import ./mismatch { Kind, default_tolerances, outlines }
 import ./samples { document, road_of_lines }
 import ./stations
 
@@ -24,8 +24,7 @@ fn refusal(text: Str, choice: Choice = Choice {}) -> Text {
 }
 
 fn problems(text: Str) -> List<(Kind, F64, F64)> {
-  mismatches = read(text, Choice {}).mismatches(Tolerances { gap: 0.005, angle: 0.01, grade: 0.01 })
-  mismatches.map(found => (found.kind, found.station, found.size))
+  outlines(read(text, Choice {}).mismatches(default_tolerances))
 }
 
 test "one of several alignments has to be chosen, and the others aren't read" {

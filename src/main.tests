@@ -1,5 +1,6 @@
 // These tests run the real main on a simulated machine.
 import server/scenarios { CommandResult, run_command, start_command }
+import ./road { unchecked_length }
 import ./samples {
   document, feet, profile_of, reverse_curves, right_then_left, right_turn, road_file, road_of_lines,
   straight_road, superelevation_of, survey_feet,
@@ -15,8 +16,9 @@ fn rejection(messages: [Str]) -> CommandResult {
   CommandResult { exit_code: 1, stderr: messages.map(message => "stakeout: {message}\n").join("") }
 }
 
-fn unchecked_length(total: Str) -> Text {
-  "stakeout: warning: the alignment states no length, so its length couldn't be checked: its pieces add up to {total}\n"
+// Returns what standard error holds after these warnings.
+fn warned_of(warnings: [Text]) -> Text {
+  warnings.map(warning => "stakeout: warning: {warning}\n").join("")
 }
 
 test "the example's table has its round stations and its landmarks" with scenarios {
@@ -52,8 +54,10 @@ test "each offset has a row, and a warning stays out of the table" with scenario
   with_tool(() => {
     expect run_command("- -s 500 -o -3.5 -o 12", input: input) == CommandResult {
       stdout: table_text + "\n",
-      stderr: unchecked_length("100.0000 ft")
-        + "stakeout: warning: the alignment has no design profile, so the elevations are left empty\n",
+      stderr: warned_of([
+        unchecked_length("100.0000 ft"),
+        "the alignment has no design profile, so the elevations are left empty",
+      ]),
     }
   })
 }
@@ -68,8 +72,10 @@ test "points that share a station share its last column" with scenarios {
     """
 
   with_tool(() => {
-    expect run_command("- -s 500", input: input)
-      == CommandResult { stdout: table_text + "\n", stderr: unchecked_length("100.0000 US ft") }
+    expect run_command("- -s 500", input: input) == CommandResult {
+      stdout: table_text + "\n",
+      stderr: warned_of([unchecked_length("100.0000 US ft")]),
+    }
   })
 }
 
@@ -81,18 +87,18 @@ test "every warning is told, and the table is still printed" with scenarios {
     1105.0000,0.0000,500.0000,300.0000,90.000000,,END
     """
 
-  warnings = """
-    stakeout: warning: <Superelevation> isn't applied, so every elevation is the centerline's (see --crown)
-    stakeout: warning: <Cant> isn't applied, so every elevation is the centerline's
-    stakeout: warning: <CrossSects> isn't applied, so every elevation is the centerline's
-    stakeout: warning: the file doesn't state its units
-    stakeout: warning: the alignment states no length, so its length couldn't be checked: its pieces add up to 100.0000 units
-    stakeout: warning: the alignment has no design profile, so the elevations are left empty
-    """
+  warnings = warned_of([
+    "<Superelevation> isn't applied, so every elevation is the centerline's (see --crown)",
+    "<Cant> isn't applied, so every elevation is the centerline's",
+    "<CrossSects> isn't applied, so every elevation is the centerline's",
+    "the file doesn't state its units",
+    unchecked_length("100.0000 units"),
+    "the alignment has no design profile, so the elevations are left empty",
+  ])
 
   with_tool(() => {
     expect run_command("- -s 500", input: input)
-      == CommandResult { stdout: table_text + "\n", stderr: warnings + "\n" }
+      == CommandResult { stdout: table_text + "\n", stderr: warnings }
   })
 }
 
@@ -112,8 +118,10 @@ test "elevations are left empty on both sides of a short profile" with scenarios
   with_tool(() => {
     expect run_command("-", input: input) == CommandResult {
       stdout: table_text + "\n",
-      stderr: unchecked_length("100.0000 m")
-        + "stakeout: warning: the profile only covers stations 1030.0000 to 1070.0000, so other elevations are left empty\n",
+      stderr: warned_of([
+        unchecked_length("100.0000 m"),
+        "the profile only covers stations 1030.0000 to 1070.0000, so other elevations are left empty",
+      ]),
     }
   })
 }
@@ -448,8 +456,10 @@ test "a loop that has lost a turn has a warning, if the alignment states no leng
     """
 
   with_tool(() => {
-    expect run_command("- -s 100", input: input)
-      == CommandResult { stdout: table_text + "\n", stderr: unchecked_length("231.4159 m") }
+    expect run_command("- -s 100", input: input) == CommandResult {
+      stdout: table_text + "\n",
+      stderr: warned_of([unchecked_length("231.4159 m")]),
+    }
   })
 }
 
@@ -464,7 +474,7 @@ test "with no stated length, the warning adds up the pieces and not the stations
   with_tool(() => {
     for arguments in ["-", "- --crown 2"] {
       outcome = run_command(arguments, input: input)
-      expect (outcome.exit_code, outcome.stderr) == (0, unchecked_length(total))
+      expect (outcome.exit_code, outcome.stderr) == (0, warned_of([unchecked_length(total)]))
     }
   })
 }

@@ -1,4 +1,5 @@
 import ./bank { Transition }
+import ./mismatch { default_tolerances }
 
 // A right turn at 6%, each of whose transitions is 1 long.
 fn bank_over(start: Station, end: Station) -> Bank {
@@ -32,8 +33,7 @@ test "a bank governs again after those that are inside it" {
 }
 
 fn overlaps(banks: [Bank]) -> List<(F64, F64)> {
-  tolerances = Tolerances { gap: 0.005, angle: 0.01, grade: 0.01 }
-  Pavement(2.0, banks, []).mismatches(tolerances).map(found => (found.station, found.size))
+  Pavement(2.0, banks, []).mismatches(default_tolerances).map(found => (found.station, found.size))
 }
 
 test "banks may overlap by the gap tolerance, at any station" {

@@ -1,6 +1,4 @@
-import ./mismatch { Kind }
-
-const tolerances = Tolerances { gap: 0.005, angle: 0.01, grade: 0.01 }
+import ./mismatch { Kind, default_tolerances, outlines }
 
 fn corner(station: F64, elevation: F64) -> Vertex { Vertex { station, elevation } }
 
@@ -15,7 +13,7 @@ fn crest(length_in: F64, length_out: F64) -> Profile {
 }
 
 fn problems(profile: Profile) -> List<(Kind, F64, F64)> {
-  profile.mismatches(tolerances).map(found => (found.kind, found.station, found.size))
+  outlines(profile.mismatches(default_tolerances))
 }
 
 test "a symmetric curve follows the textbook's formula" {
@@ -52,8 +50,8 @@ test "an unsymmetric curve is two symmetric ones, with vertices halfway along it
 test "a change of grade needs a curve on both sides of its vertex" {
   expect problems(crest(0.0, each(0.0, 50.0))) == [(:grade_break, 200.0, 5.0)]
   expect problems(crest(50.0, 0.0)) == [(:grade_break, 200.0, 5.0)]
-  expect crest(100.0, 100.0).mismatches(Tolerances { ..tolerances, grade: 0.0 }) == []
-  expect crest(0.0, 0.0).mismatches(Tolerances { ..tolerances, grade: 5.01 }) == []
+  expect crest(100.0, 100.0).mismatches(Tolerances { ..default_tolerances, grade: 0.0 }) == []
+  expect crest(0.0, 0.0).mismatches(Tolerances { ..default_tolerances, grade: 5.01 }) == []
   expect problems(Profile { vertices: [corner(0.0, 1.0), corner(50.0, 2.0), corner(150.0, 4.0)] })
     == []
 }
