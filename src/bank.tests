@@ -1,5 +1,5 @@
 // Its four transitions all have different lengths.
-const right_turn = Bank {
+const right_bank = Bank {
   entry: Transition { normal: 80, level: 100, full: 160 },
   exit: Transition { full: 200, level: 320, normal: 360 },
   rate: 6.0,
@@ -25,14 +25,14 @@ test "the outside changes steadily, and the inside follows once it has passed th
     (360, -2.0, -2.0),
   ]
 
-  left_turn = Bank { ..right_turn, inside: :left }
+  left_bank = Bank { ..right_bank, inside: :left }
   for (station, outside, inside) in slopes {
-    expect Side.all.map(side => right_turn.slope_at(station, side, 2.0)) == [outside, inside]
-    expect Side.all.map(side => left_turn.slope_at(station, side, 2.0)) == [inside, outside]
+    expect Side.all.map(side => right_bank.slope_at(station, side, 2.0)) == [outside, inside]
+    expect Side.all.map(side => left_bank.slope_at(station, side, 2.0)) == [inside, outside]
   }
 }
 
 test "with a crown of 0, the road is one plane all the way" {
-  expect right_turn.slope_at(each(80, 90, 100, 340), each(Side.all), 0.0) == 0.0
-  expect Side.all.map(side => right_turn.slope_at(115, side, 0.0)) == [1.5, -1.5]
+  expect right_bank.slope_at(each(80, 90, 100, 340), each(Side.all), 0.0) == 0.0
+  expect Side.all.map(side => right_bank.slope_at(115, side, 0.0)) == [1.5, -1.5]
 }

@@ -2,8 +2,8 @@
 import server/scenarios { CommandResult, run_command, start_command }
 import ./road { unchecked_length }
 import ./samples {
-  document, feet, profile_of, reverse_curves, right_then_left, right_turn, road_file, road_of_lines,
-  straight_road, superelevation_of, survey_feet,
+  document, feet, profile_of, bare_left_right_arcs, right_left_arcs_between_lines,
+  spiraled_right_curve, road_file, road_of_lines, straight_road, superelevation_of, survey_feet,
 }
 
 const mill_road: Str = embed "../examples/mill-road.xml"
@@ -752,7 +752,7 @@ test "a banked curve has its slopes, and its points are staked at any spacing" w
     """
 
   with_tool(() => {
-    expect run_command("- --crown 2.5 -s 70 -o -4 -o 4", input: right_turn(six_percent))
+    expect run_command("- --crown 2.5 -s 70 -o -4 -o 4", input: spiraled_right_curve(six_percent))
       == CommandResult { stdout: table_text + "\n" }
   })
 }
@@ -784,9 +784,9 @@ test "a faulty Superelevation stops the table, but is only read if there's a cro
     """
 
   with_tool(() => {
-    expect run_command("- --crown 2.5", input: right_turn(bank))
+    expect run_command("- --crown 2.5", input: spiraled_right_curve(bank))
       == rejection(["line 15: <Superelevation> {cause}"])
-    expect run_command("- -s 200 -o 4", input: right_turn(bank)) == CommandResult {
+    expect run_command("- -s 200 -o 4", input: spiraled_right_curve(bank)) == CommandResult {
       stdout: table_text + "\n",
       stderr: "stakeout: warning: <Superelevation> isn't applied, so every elevation is the centerline's (see --crown)\n",
     }
@@ -794,13 +794,13 @@ test "a faulty Superelevation stops the table, but is only read if there's a cro
 }
 
 // The banks are out of order, and run past the road's ends. The earlier one ends at station 100.
-fn banked_reverse_curves(later_start: Str) -> Text {
+fn banked_left_right_arcs(later_start: Str) -> Text {
   later = superelevation_of("{later_start} 120 150 150 190 210", "-2")
-  reverse_curves(later + superelevation_of("-30 -10 30 40 80 100", "-4"))
+  bare_left_right_arcs(later + superelevation_of("-30 -10 30 40 80 100", "-4"))
 }
 
 test "an overlap of two banks is listed with the other mismatches" with scenarios {
-  input = banked_reverse_curves("99.9949")
+  input = banked_left_right_arcs("99.9949")
   limit = "(--gap-tolerance allows 0.005 m)"
   overlap =
     "station 99.9949: the <Superelevation> that begins here overlaps another by 0.0051 m {limit}"
@@ -852,7 +852,7 @@ test "banks can come in any order, meet at a station, and run past the road's en
     """
 
   with_tool(() => {
-    expect run_command("- --crown 2 -s 55 -o -3 -o 3", input: banked_reverse_curves("100"))
+    expect run_command("- --crown 2 -s 55 -o -3 -o 3", input: banked_left_right_arcs("100"))
       == CommandResult { stdout: table_text + "\n" }
   })
 }
@@ -867,7 +867,7 @@ fn leans_outward(line: Int, station: Str) -> Text {
 }
 
 test "a full bank can't run onto a curve that turns the other way" with scenarios {
-  input = right_then_left(superelevation_of("10 30 60 200 230 250", "6"))
+  input = right_left_arcs_between_lines(superelevation_of("10 30 60 200 230 250", "6"))
   with_tool(() => {
     expect run_command("- --crown 2 -s 100 -o -3.5 -o 3.5", input: input)
       == rejection([full_bank_overlap(8, "150.0000", "50"), "the alignment is rejected"])
@@ -913,7 +913,7 @@ test "a bank whose runoff leans a curve outward keeps its table, with a warning"
     260.0000,3.5000,5187.6326,2175.6995,41.459156,50.0000,-2.0000,49.9300,END
     """
 
-  input = right_then_left(superelevation_of("10 30 60 150.005 180.005 205", "6"))
+  input = right_left_arcs_between_lines(superelevation_of("10 30 60 150.005 180.005 205", "6"))
   with_tool(() => {
     expect run_command("- --crown 2 -s 100 -o -3.5 -o 3.5", input: input)
       == CommandResult { stdout: table_text + "\n", stderr: leans_outward(8, "150.0000") }
@@ -937,7 +937,7 @@ test "either end of a bank may share just the gap tolerance with a reverse curve
       rejection([full_bank_overlap(8, "149.9949", "0.0051"), verdict]).stderr,
     ),
   )
-  input = right_then_left(superelevation_of(stations, "6"))
+  input = right_left_arcs_between_lines(superelevation_of(stations, "6"))
   with_tool(() => {
     expect run_command("- --crown 2", input: input).stderr == messages
   })
@@ -950,7 +950,7 @@ test "a crown moves no stake, and its pavement is the same at any spacing and ot
 ) with scenarios {
   fine = "-s {F64(tenths) / 2.0} -o {other_offset} -o {offset}"
   coarse = "-s {tenths} -o {offset}"
-  input = right_turn(six_percent)
+  input = spiraled_right_curve(six_percent)
   with_tool(() => {
     fine_table = run_command("- {fine} --crown 2.5", input: input).stdout
     coarse_table = run_command("- {coarse} --crown 2.5", input: input).stdout
@@ -968,7 +968,7 @@ test "an extreme bank gives a table of finite numbers" with scenarios {
     "199.9998 199.9999 200 200 200.0001 200.0002",
   )
   (crown, rate) = each(("0", "5e-324"), ("5e-324", "5e-324"), ("5e-324", "20"), ("19.9", "19.9"))
-  input = right_turn(superelevation_of(stations, rate))
+  input = spiraled_right_curve(superelevation_of(stations, rate))
   with_tool(() => {
     outcome = run_command("- -o -1000000000 -o 1000000000 --crown {crown}", input: input)
     expect (outcome.exit_code, outcome.stderr) == (0, "")
@@ -999,7 +999,7 @@ test "a curve spacing changes no row, and leaves no wider gap on a curve" (
   spacing = F64(usual) / 10.0
   curve_spacing = F64(on_curves) / 10.0
   command = "- --crown 2.5 -o {offset}"
-  input = right_turn(six_percent)
+  input = spiraled_right_curve(six_percent)
   with_tool(() => {
     usual_table = run_command("{command} -s {spacing}", input: input).stdout
     curve_table = run_command("{command} -s {curve_spacing}", input: input).stdout

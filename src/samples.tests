@@ -62,7 +62,7 @@ pub fn road_of_lines(
 
 // A line, a spiral from station 100, an arc from 160, a spiral from 240, and a line from 300
 // to 400. It turns right, and `more` begins on line 15.
-pub fn right_turn(more: Str = "") -> Text {
+pub fn spiraled_right_curve(more: Str = "") -> Text {
   pieces = """
     <Line length="100"><Start>1000 2000</Start><End>1100 2000</End></Line>
     <Spiral spiType="clothoid" rot="cw" length="60" radiusStart="INF" radiusEnd="300">
@@ -84,8 +84,8 @@ pub fn right_turn(more: Str = "") -> Text {
   )
 }
 
-// An arc to the left from station 0, and one to the right from 100 to 200.
-pub fn reverse_curves(more: Str = "") -> Text {
+// An arc to the left from station 0, and one to the right from 100 to 200, with no lines.
+pub fn bare_left_right_arcs(more: Str = "") -> Text {
   pieces = """
     <Curve rot="ccw" length="100" radius="400">
     <Start>1000 2000</Start>
@@ -104,7 +104,7 @@ pub fn reverse_curves(more: Str = "") -> Text {
 
 // A level road with a right arc from station 50, and a left arc from 150 to 210, between two lines.
 // `more` begins on line 8.
-pub fn right_then_left(more: Str = "") -> Text {
+pub fn right_left_arcs_between_lines(more: Str = "") -> Text {
   pieces = """
     <Line length="50"><Start>5000 2000</Start><End>5043.301270189 2025</End></Line>
     <Curve rot="cw" length="100" radius="200"><Start>5043.301270189 2025</Start><Center>4943.301270189 2198.205080757</Center><End>5114.098465509 2094.145876114</End></Curve>

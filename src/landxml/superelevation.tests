@@ -1,13 +1,13 @@
 import /src/landxml
-import /src/samples { reverse_curves, right_turn, superelevation_of }
+import /src/samples { bare_left_right_arcs, spiraled_right_curve, superelevation_of }
 
 // Reads an element for that road, with a crown of 2.5%.
-fn read(text: Str, road: Str = right_turn()) -> Bank? {
+fn read(text: Str, road: Str = spiraled_right_curve()) -> Bank? {
   read_bank(xml.parse(text), landxml.read(road, landxml.Choice {}).centerline, 2.5)
 }
 
 // It's always the Superelevation's own name and line that come first.
-fn refusal(text: Str, road: Str = right_turn()) -> Text {
+fn refusal(text: Str, road: Str = spiraled_right_curve()) -> Text {
   _ = read("\n{text}", road) catch xml.Error(error) {
     return "{error.line} {error.message}".trim_prefix("2 <Superelevation> ")
   }
@@ -101,17 +101,18 @@ test "an unknown element is refused wherever it stands, and however deep in Feat
 
 test "the inside is the side that the middle piece turns toward" {
   for stations in ["-10 10", "20 170", "99.9999 100"] {
-    expect read(fully_banked(stations), reverse_curves())?.inside == :left
+    expect read(fully_banked(stations), bare_left_right_arcs())?.inside == :left
   }
 
   for stations in ["100 100", "30 180", "190 210"] {
-    expect read(fully_banked(stations), reverse_curves())?.inside == :right
+    expect read(fully_banked(stations), bare_left_right_arcs())?.inside == :right
   }
 
   // A spiral has a side even at its straight end.
   for stations in ["100 100", "240 299"] {
     expect read(fully_banked(stations))?.inside == :right
-    expect read(fully_banked(stations), right_turn().replace("cw", "ccw"))?.inside == :left
+    expect read(fully_banked(stations), spiraled_right_curve().replace("cw", "ccw"))?.inside
+      == :left
   }
 }
 
@@ -122,9 +123,9 @@ test "the middle of the full bank can't be on a line or off the road" {
     expect refusal(fully_banked(stations)).contains("on a line")
   }
 
-  straight_spiral = right_turn().replace(`radiusEnd="300"`, `radiusEnd="INF"`)
+  straight_spiral = spiraled_right_curve().replace(`radiusEnd="300"`, `radiusEnd="INF"`)
   expect refusal(fully_banked("120 140"), straight_spiral).contains("on a line")
   for stations in ["-0.0001 0", "200 200.0001", "-500 50", "500 600"] {
-    expect refusal(fully_banked(stations), reverse_curves()).ends_with("off the road")
+    expect refusal(fully_banked(stations), bare_left_right_arcs()).ends_with("off the road")
   }
 }
