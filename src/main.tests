@@ -1,159 +1,27 @@
-// These tests run the real main on a simulated machine.
+// These tests run the real main on a simulated machine. This file has the helpers for that, and the
+// tests of how the command ends. Each other subject has a file in command/.
 import server/scenarios { CommandResult, run_command, start_command }
-import ./road { unchecked_length }
 import ./samples {
-  document, feet, profile_of, bare_left_right_arcs, right_left_arcs_between_lines,
-  spiraled_right_curve, road_file, road_of_lines, straight_road, superelevation_of, survey_feet,
+  bare_left_right_arcs, document, feet, finished, mill_road, old_road, profile_of,
+  right_left_arcs_between_lines, road_file, road_with, six_percent, spiraled_right_curve,
+  straight_road, superelevation_of,
 }
 
-const mill_road: Str = embed "../examples/mill-road.xml"
+// A spacing, in tenths of a unit.
+pub type Tenths = Int where 10 <= it <= 500
 
-fn with_tool(scene: fn()) {
+// Runs a scene on a machine that has Mill Road in road.xml.
+pub fn with_tool(scene: fn()) {
   scenarios.run(main, autostart: false, files: [("road.xml", mill_road)], scene)
 }
 
-fn rejection(messages: [Str]) -> CommandResult {
+pub fn rejection(messages: [Str]) -> CommandResult {
   CommandResult { exit_code: 1, stderr: messages.map(message => "stakeout: {message}\n").join("") }
 }
 
 // Returns what standard error holds after these warnings.
-fn warned_of(warnings: [Text]) -> Text {
+pub fn warned_of(warnings: [Text]) -> Text {
   warnings.map(warning => "stakeout: warning: {warning}\n").join("")
-}
-
-test "the example's table has its round stations and its landmarks" with scenarios {
-  table_text = """
-    station_m,offset_m,northing_m,easting_m,azimuth_deg,centerline_elevation_m,point
-    1000.0000,0.0000,5000.0000,2000.0000,60.000000,50.0000,BEGIN
-    1050.0000,0.0000,5025.0000,2043.3013,60.000000,51.0000,TS
-    1070.0000,0.0000,5034.8550,2060.7040,61.432395,51.4000,PVC
-    1090.0000,0.0000,5043.8261,2078.5739,65.729578,51.7250,SC
-    1100.0000,0.0000,5047.7070,2087.7889,68.594367,51.8313,
-    1135.0000,0.0000,5057.5718,2121.3234,78.621129,51.9078,CS
-    1150.0000,0.0000,5060.0468,2136.1155,82.112591,51.8000,PVT
-    1175.0000,0.0000,5062.8314,2160.9582,84.350707,51.5500,ST
-    1200.0000,0.0000,5065.2923,2185.8368,84.350707,51.3000,
-    1210.0000,0.0000,5066.2767,2195.7882,84.350707,51.2000,END
-    """
-
-  with_tool(() => {
-    expect run_command("road.xml --spacing 100") == CommandResult { stdout: table_text + "\n" }
-  })
-}
-
-test "each offset has a row, and a warning stays out of the table" with scenarios {
-  table_text = """
-    station_ft,offset_ft,northing_ft,easting_ft,azimuth_deg,centerline_elevation_ft,point
-    1005.0000,-3.5000,503.5000,200.0000,90.000000,,BEGIN
-    1005.0000,12.0000,488.0000,200.0000,90.000000,,BEGIN
-    1105.0000,-3.5000,503.5000,300.0000,90.000000,,END
-    1105.0000,12.0000,488.0000,300.0000,90.000000,,END
-    """
-
-  input = straight_road(units: feet)
-  with_tool(() => {
-    expect run_command("- -s 500 -o -3.5 -o 12", input: input) == CommandResult {
-      stdout: table_text + "\n",
-      stderr: warned_of([
-        unchecked_length("100.0000 ft"),
-        "the alignment has no design profile, so the elevations are left empty",
-      ]),
-    }
-  })
-}
-
-test "points that share a station share its last column" with scenarios {
-  points = "<PVI>0 1</PVI><ParaCurve length='200'>1005 1</ParaCurve><PVI>2000 1</PVI>"
-  input = straight_road(profile_of(points), survey_feet)
-  table_text = """
-    station_usft,offset_usft,northing_usft,easting_usft,azimuth_deg,centerline_elevation_usft,point
-    1005.0000,0.0000,500.0000,200.0000,90.000000,1.0000,BEGIN
-    1105.0000,0.0000,500.0000,300.0000,90.000000,1.0000,END PVT
-    """
-
-  with_tool(() => {
-    expect run_command("- -s 500", input: input) == CommandResult {
-      stdout: table_text + "\n",
-      stderr: warned_of([unchecked_length("100.0000 US ft")]),
-    }
-  })
-}
-
-test "every warning is told, and the table is still printed" with scenarios {
-  input = straight_road("<CrossSects/><Cant/><Superelevation/>").replace("Units", "Other")
-  table_text = """
-    station,offset,northing,easting,azimuth_deg,centerline_elevation,point
-    1005.0000,0.0000,500.0000,200.0000,90.000000,,BEGIN
-    1105.0000,0.0000,500.0000,300.0000,90.000000,,END
-    """
-
-  warnings = warned_of([
-    "<Superelevation> isn't applied, so every elevation is the centerline's (see --crown)",
-    "<Cant> isn't applied, so every elevation is the centerline's",
-    "<CrossSects> isn't applied, so every elevation is the centerline's",
-    "the file doesn't state its units",
-    unchecked_length("100.0000 units"),
-    "the alignment has no design profile, so the elevations are left empty",
-  ])
-
-  with_tool(() => {
-    expect run_command("- -s 500", input: input)
-      == CommandResult { stdout: table_text + "\n", stderr: warnings }
-  })
-}
-
-test "elevations are left empty on both sides of a short profile" with scenarios {
-  table_text = """
-    station_m,offset_m,northing_m,easting_m,azimuth_deg,centerline_elevation_m,point
-    1005.0000,0.0000,500.0000,200.0000,90.000000,,BEGIN
-    1020.0000,0.0000,500.0000,215.0000,90.000000,,
-    1040.0000,0.0000,500.0000,235.0000,90.000000,10.1000,
-    1060.0000,0.0000,500.0000,255.0000,90.000000,10.3000,
-    1080.0000,0.0000,500.0000,275.0000,90.000000,,
-    1100.0000,0.0000,500.0000,295.0000,90.000000,,
-    1105.0000,0.0000,500.0000,300.0000,90.000000,,END
-    """
-
-  input = straight_road(profile_of("<PVI>1030 10</PVI><PVI>1070 10.4</PVI>"))
-  with_tool(() => {
-    expect run_command("-", input: input) == CommandResult {
-      stdout: table_text + "\n",
-      stderr: warned_of([
-        unchecked_length("100.0000 m"),
-        "the profile only covers stations 1030.0000 to 1070.0000, so other elevations are left empty",
-      ]),
-    }
-  })
-}
-
-type Tenths = Int where 10 <= it <= 500
-
-test "a point's row is the same at any spacing" (tenths: Tenths, times: u8, offset: i8)
-    with scenarios {
-  fine = F64(tenths) / 10.0
-  coarse = F64(tenths * (Int(times) % 7 + 2)) / 10.0
-  with_tool(() => {
-    fine_table = run_command("road.xml -s {fine} -o {offset}").stdout
-    coarse_table = run_command("road.xml -s {coarse} -o {offset}").stdout
-    expect coarse_table.lines().size >= 9
-    for row in coarse_table.lines() { expect fine_table.lines().has(row) }
-  })
-}
-
-test "the offsets are staked in the order given, however many there are" with scenarios {
-  offsets = [7, -2, 0, 7, -30]
-  input = straight_road(profile_of("<PVI>1005 10</PVI><PVI>1105 10</PVI>"))
-  expected = [(1005, 200, "BEGIN"), (1105, 300, "END")].flat_map(((station, east, label)) => {
-    offsets.map(offset => {
-      "{station}.0000,{offset}.0000,{500 - offset}.0000,{east}.0000,90.000000,10.0000,{label}"
-    })
-  })
-
-  options = offsets.map(offset => "-o {offset}").join(" ")
-  with_tool(() => {
-    expect run_command("- -s 500 {options}", input: input).stdout.lines()[1..].join("\n")
-      == expected.join("\n")
-  })
 }
 
 test "the table is of the profile that the user chose" with scenarios {
@@ -163,128 +31,6 @@ test "the table is of the profile that the user chose" with scenarios {
     expect run_command("-", input: input).exit_code == 2
     expect run_command("- --profile Flat", input: input).stdout.ends_with(",7.0000,END\n")
     expect run_command("- --profile 'Finished grade'", input: input) == run_command("road.xml")
-  })
-}
-
-test "the user's tolerances decide whether a joint is rejected" with scenarios {
-  second = "<Line><Start>500.03 300.04</Start><End>600.03 400.04</End></Line>"
-  input = straight_road().replace("</CoordGeom>", "{second}</CoordGeom>")
-  gap = "station 1105.0000: the pieces miss each other by 0.05 m (--gap-tolerance allows 0.005 m)"
-  kink = "station 1105.0000: the pieces differ in direction by 45 degrees (--angle-tolerance allows 0.01 degrees)"
-  verdict = "the alignment is rejected"
-  with_tool(() => {
-    expect run_command("-", input: input) == rejection([gap, kink, verdict])
-    expect run_command("- --gap-tolerance 0.06", input: input) == rejection([kink, verdict])
-    expect run_command("- --angle-tolerance 46", input: input) == rejection([gap, verdict])
-    expect run_command("- --gap-tolerance 0.06 --angle-tolerance 46", input: input).exit_code == 0
-  })
-}
-
-test "every kind of mismatch is told at once, by station and in the file's unit" with scenarios {
-  pieces = """
-    <Line staStart="1005.25"><Start>500 200</Start><End>500 300</End></Line>
-    <Line staStart="1106" length="99"><Start>501 300</Start><End>601 300</End></Line>
-    """
-
-  points = """
-    <PVI>1005 10</PVI><ParaCurve length="60">1025 11</ParaCurve><PVI>1125 11</PVI><PVI>1205 13</PVI>
-    """
-
-  input = road_file("staStart='1005' length='190'", pieces, profile_of(points), survey_feet)
-  gap_limit = "US ft (--gap-tolerance allows 0.005 US ft)"
-  with_tool(() => {
-    expect run_command("-", input: input) == rejection([
-      "station 995.0000: a vertical curve overruns its neighbor in the profile by 10 {gap_limit}",
-      "station 1005.0000: the stations jump by 0.25 {gap_limit}",
-      "station 1105.2500: the pieces miss each other by 1 {gap_limit}",
-      "station 1105.2500: the pieces differ in direction by 90 degrees (--angle-tolerance allows 0.01 degrees)",
-      "station 1105.2500: the stations jump by 0.75 {gap_limit}",
-      "station 1125.0000: the grade changes, with no vertical curve, by 2.5% (--grade-tolerance allows 0.01%)",
-      "station 1205.0000: the piece that ends here misses its own End point by 1 {gap_limit}",
-      "station 1205.0000: the pieces' total length differs from the alignment's by 9.75 US ft (--gap-tolerance allows 0.01 US ft)",
-      "the alignment is rejected",
-    ])
-  })
-}
-
-test "a mismatch that equals its tolerance is accepted, however the floats round" with scenarios {
-  north = each("500.001", "499.999", "500.003", "499.997")
-  second = "<Line><Start>{north} 300</Start><End>{north} 400</End></Line>"
-  input = straight_road().replace("</CoordGeom>", "{second}</CoordGeom>")
-  tolerance = if north is "500.001" | "499.999" { "0.001" } else { "0.003" }
-  with_tool(() => {
-    expect run_command("- --gap-tolerance {tolerance}", input: input).exit_code == 0
-    expect run_command("- --gap-tolerance 0.000999", input: input).exit_code == 1
-    slope = profile_of("<PVI>1005 10.1</PVI><PVI>1055 10.2</PVI><PVI>1105 10.3</PVI>")
-    expect run_command(
-      "- --gap-tolerance 0 --grade-tolerance 0",
-      input: straight_road(slope),
-    ).exit_code == 0
-  })
-}
-
-test "a grade break has its own tolerance" with scenarios {
-  input = straight_road(profile_of("<PVI>1005 10</PVI><PVI>1055 10.1</PVI><PVI>1105 10.1</PVI>"))
-  with_tool(() => {
-    expect run_command("-", input: input) == rejection([
-      "station 1055.0000: the grade changes, with no vertical curve, by 0.2% (--grade-tolerance allows 0.01%)",
-      "the alignment is rejected",
-    ])
-    expect run_command("- --grade-tolerance 0.25", input: input).stdout.contains(",10.1000,PVI\n")
-  })
-}
-
-test "unsupported geometry stops the table, and its line is given" with scenarios {
-  with_tool(() => {
-    expect run_command("-", input: mill_road.replace("ParaCurve", "CircCurve")) == rejection([
-      "line 36: <CircCurve> isn't supported, and the stakes could be wrong without it",
-    ])
-  })
-}
-
-test "a refusal or a warning has the same line, whatever the file's line ends" with scenarios {
-  road = mill_road.replace("\n", each("\n", "\r\n", "\r"))
-  last_line = `<Line length="35">`
-  with_tool(() => {
-    expect run_command("-", input: road.replace(last_line, "<Chain/>{last_line}"))
-      == rejection(["line 28: <Chain> isn't supported, and the stakes could be wrong without it"])
-    expect run_command(
-      "- --crown 2",
-      input: road.replace("<Profile>", "<Superelevation/><Profile>"),
-    ).stderr
-      == "stakeout: warning: line 33: <Superelevation> has no stations and no rate, so it leaves the crown as it is\n"
-  })
-}
-
-test "a bare & is reported on its own line, and not on the next tag's" with scenarios {
-  with_tool(() => {
-    expect run_command("-", input: mill_road.replace("</Line>", "</Line> &"))
-      == rejection(["line 12: an & isn't escaped"])
-    project = "<Project name='Mill Road'>Smith &\nSons\n\n</Project>"
-    expect run_command("-", input: mill_road.replace("<Units>", "{project}<Units>"))
-      == rejection(["line 3: an & isn't escaped"])
-  })
-}
-
-test "a part that's just outside its alignment stops the table, whatever the options"
-    with scenarios {
-  (end_tag, line) = each(("</Alignment>", 41), ("</Alignments>", 42))
-  (name, element) = each(
-    ("Superelevation", superelevation_of("1030 1050 1090 1135 1175 1195", "6")),
-    ("StaEquation", `<StaEquation staBack="1100" staAhead="1200" staInternal="1100"/>`),
-  )
-  input = mill_road.replace(end_tag, "{end_tag}\n{element}")
-  with_tool(() => {
-    for arguments in [
-      "-",
-      "- --crown 2 -s 100 -o -3.5 -o 3.5",
-      "- --alignment B",
-      "- --profile B",
-    ] {
-      expect run_command(arguments, input: input) == rejection([
-        "line {line}: <{name}> is outside any <Alignment>, and the stakes could be wrong without it",
-      ])
-    }
   })
 }
 
@@ -352,140 +98,6 @@ test "extreme numbers and tolerances give a refusal, or a table of finite number
     for word in ["NaN", "Infinity"] { expect not (outcome.stdout + outcome.stderr).contains(word) }
   })
 }
-
-test "a comment that has lost its end can't swallow a vertical curve" with scenarios {
-  input = mill_road
-    .replace("<ParaCurve", "<!-- crest -><ParaCurve")
-    .replace("<PVI>1210", "<!-- end --><PVI>1210")
-  with_tool(() => {
-    expect run_command("-", input: input)
-      == rejection(["line 36: a closing --> is missing before the next <!--"])
-  })
-}
-
-test "a stated length can't bridge a gap between one piece's End and the next Start"
-    with scenarios {
-  second = "<Line><Start>500 300.009</Start><End>500 400</End></Line>"
-  input = straight_road()
-    .replace("<Line>", "<Line length='100.0045'>")
-    .replace("</CoordGeom>", "{second}</CoordGeom>")
-  with_tool(() => {
-    expect run_command("-", input: input) == rejection([
-      "station 1105.0045: the pieces miss each other by 0.009 m (--gap-tolerance allows 0.005 m)",
-      "the alignment is rejected",
-    ])
-  })
-}
-
-fn wrong_length(station: Str, size: Str, allowed: Str) -> CommandResult {
-  problem = "the pieces' total length differs from the alignment's by {size} m"
-  rejection([
-    "station {station}: {problem} (--gap-tolerance allows {allowed} m)",
-    "the alignment is rejected",
-  ])
-}
-
-test "a road that has lost its first piece is rejected, however many are left" with scenarios {
-  with_tool(() => {
-    expect run_command("-", input: road_of_lines(40, 400.19, first_north: 0.19))
-      == wrong_length("400.0000", "0.19", "0.05")
-    expect run_command("-", input: road_of_lines(1000, 10_004.0, first_north: 4.0))
-      == wrong_length("10000.0000", "4", "0.05")
-  })
-}
-
-test "a stated length may be out by a tolerance for each piece, up to ten" with scenarios {
-  rows = List.filled_by(13, i => {
-    label = if i == 0 { "BEGIN" } else if i == 12 { "END" } else { "POT" }
-    "{10 * i}.0000,0.0000,{10 * i}.0000,0.0000,0.000000,,{label}"
-  })
-
-  with_tool(() => {
-    accepted = run_command("- -s 100", input: road_of_lines(12, 120.05))
-    expect (accepted.exit_code, accepted.stdout.lines()[1..].join("\n")) == (0, rows.join("\n"))
-    expect run_command("-", input: road_of_lines(12, 119.9499))
-      == wrong_length("120.0000", "0.0501", "0.05")
-    expect run_command("-", input: road_of_lines(3, 30.02))
-      == wrong_length("30.0000", "0.02", "0.015")
-  })
-}
-
-test "small jumps in the stations can't make up for a missing length" with scenarios {
-  var input = road_of_lines(40, 400.19)
-  for i in 1..=38 {
-    start = "<Start>{10 * i} 0"
-    input = input.replace("<Line>{start}", "<Line staStart='{10.005 * F64(i)}'>{start}")
-  }
-
-  with_tool(() => {
-    expect run_command("-", input: input) == wrong_length("400.1900", "0.19", "0.05")
-  })
-}
-
-// Each jump is one tolerance, and the stations miss the length by just what six pieces allow.
-test "the pieces' own lengths are added up on a short road too" with scenarios {
-  arguments = each("-", "- --crown 2")
-  var input = road_of_lines(6, 60.055)
-  for i in 1..=5 {
-    start = "<Start>{10 * i} 0"
-    input = input.replace("<Line>{start}", "<Line staStart='{10.005 * F64(i)}'>{start}")
-  }
-
-  with_tool(() => {
-    expect run_command(arguments, input: input) == wrong_length("60.0250", "0.055", "0.05")
-    expect run_command("-", input: input.replace("60.055", "60.05")).exit_code == 0
-  })
-}
-
-test "a loop that has lost a turn has a warning, if the alignment states no length" with scenarios {
-  pieces = """
-    <Line><Start>0 0</Start><End>100 0</End></Line>
-    <Curve rot="cw" radius="20" delta="450"><Start>100 0</Start><Center>100 20</Center><End>120 20</End></Curve>
-    <Line><Start>120 20</Start><End>120 120</End></Line>
-    """
-
-  profile = profile_of("<PVI>0 0</PVI><PVI>400 8</PVI>")
-  input = road_file("staStart='0'", pieces, profile)
-  table_text = """
-    station_m,offset_m,northing_m,easting_m,azimuth_deg,centerline_elevation_m,point
-    0.0000,0.0000,0.0000,0.0000,0.000000,0.0000,BEGIN
-    100.0000,0.0000,100.0000,0.0000,0.000000,2.0000,PC
-    131.4159,0.0000,120.0000,20.0000,90.000000,2.6283,PT
-    200.0000,0.0000,120.0000,88.5841,90.000000,4.0000,
-    231.4159,0.0000,120.0000,120.0000,90.000000,4.6283,END
-    """
-
-  with_tool(() => {
-    expect run_command("- -s 100", input: input) == CommandResult {
-      stdout: table_text + "\n",
-      stderr: warned_of([unchecked_length("231.4159 m")]),
-    }
-  })
-}
-
-test "with no stated length, the warning adds up the pieces and not the stations" with scenarios {
-  whole = mill_road.replace(` length="210"`, "")
-  lines = whole.lines()
-  (input, total) = each(
-    (whole, "210.0000 m"),
-    (lines[..8].join("\n") + lines[12..].join("\n"), "160.0000 m"),
-    (whole.replace(`length="35"`, `length="35" staStart="1175.004"`), "210.0000 m"),
-  )
-  with_tool(() => {
-    for arguments in ["-", "- --crown 2"] {
-      outcome = run_command(arguments, input: input)
-      expect (outcome.exit_code, outcome.stderr) == (0, warned_of([unchecked_length(total)]))
-    }
-  })
-}
-
-const old_road =
-  "<ProfAlign name='OldRoad' state='existing'><PVI>0 49</PVI><PVI>100 50</PVI></ProfAlign>"
-
-const finished = "<ProfAlign name='Finished'><PVI>0 50</PVI><PVI>100 52</PVI></ProfAlign>"
-
-// A line from station 0 to 100, with `more` inside its Alignment, from line 2.
-fn road_with(more: Str) -> Text { road_of_lines(1, 100.0, step: 100, more: more) }
 
 // The table of such a road at a spacing of 50.
 fn table_with(elevations: [Str; 3]) -> Text {
@@ -701,20 +313,6 @@ test "a crown is any number from 0 to 20, and is only rounded to print" with sce
     }
   })
 }
-
-test "with a crown, no warning says that every elevation is the centerline's" with scenarios {
-  input = road_with("<CrossSects/><Cant/><Profile>{finished}</Profile>")
-  warnings = """
-    stakeout: warning: <Cant> isn't applied, so the pavement's elevations don't allow for it
-    stakeout: warning: <CrossSects> isn't applied, so the pavement's elevations don't allow for it
-    """
-
-  with_tool(() => {
-    expect run_command("- --crown 2", input: input).stderr == warnings + "\n"
-  })
-}
-
-const six_percent = superelevation_of("75 100 160 240 300 325", "6")
 
 test "a banked curve has its slopes, and its points are staked at any spacing" with scenarios {
   table_text = """

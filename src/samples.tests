@@ -1,5 +1,7 @@
 // Documents that several modules' tests share, and the parts that they're built from.
 
+pub const mill_road: Str = embed "../examples/mill-road.xml"
+
 const meters = "<Metric linearUnit='meter'/>"
 
 pub const feet = "<Imperial linearUnit='foot'/>"
@@ -60,6 +62,15 @@ pub fn road_of_lines(
   document("\n<Alignment {attributes}><CoordGeom>{lines.join("")}</CoordGeom>{more}</Alignment>")
 }
 
+// A line from station 0 to 100, with `more` inside its Alignment, from line 2.
+pub fn road_with(more: Str) -> Text { road_of_lines(1, 100.0, step: 100, more: more) }
+
+// Two profiles for that road, of which only `finished` is a design.
+pub const old_road =
+  "<ProfAlign name='OldRoad' state='existing'><PVI>0 49</PVI><PVI>100 50</PVI></ProfAlign>"
+
+pub const finished = "<ProfAlign name='Finished'><PVI>0 50</PVI><PVI>100 52</PVI></ProfAlign>"
+
 // A line, a spiral from station 100, an arc from 160, a spiral from 240, and a line from 300
 // to 400. It turns right, and `more` begins on line 15.
 pub fn spiraled_right_curve(more: Str = "") -> Text {
@@ -83,6 +94,9 @@ pub fn spiraled_right_curve(more: Str = "") -> Text {
     more + profile_of("<PVI>0 10</PVI><PVI>400 14</PVI>"),
   )
 }
+
+// A bank for that curve.
+pub const six_percent = superelevation_of("75 100 160 240 300 325", "6")
 
 // An arc to the left from station 0, and one to the right from 100 to 200, with no lines.
 pub fn bare_left_right_arcs(more: Str = "") -> Text {
