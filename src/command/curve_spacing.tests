@@ -7,7 +7,8 @@ import /src/samples {
 
 fn station_of(row: Str) -> F64 { row.cut(',').0.to_float() else panic("a row has a station") }
 
-test "an arc is staked at the curve spacing, and its lines at the usual one" with scenarios {
+// An arc from station 33 to 62, between two lines.
+fn short_arc() -> Text {
   pieces = """
     <Line length="33"><Start>5000 2000</Start><End>5028.578838325 2016.500000000</End></Line>
     <Curve rot="cw" length="29" radius="100"><Start>5028.578838325 2016.500000000</Start><Center>4978.578838325 2103.102540378</Center><End>5051.255221221 2034.413797712</End></Curve>
@@ -15,7 +16,10 @@ test "an arc is staked at the curve spacing, and its lines at the usual one" wit
     """
 
   profile = profile_of("<PVI>0 50</PVI><PVI>90 51.8</PVI>")
-  input = road_file("staStart='0' length='90'", pieces, profile)
+  road_file("staStart='0' length='90'", pieces, profile)
+}
+
+test "an arc is staked at the curve spacing, and its lines at the usual one" with scenarios {
   table_text = """
     station_m,offset_m,northing_m,easting_m,azimuth_deg,centerline_elevation_m,point
     0.0000,0.0000,5000.0000,2000.0000,30.000000,50.0000,BEGIN
@@ -33,7 +37,27 @@ test "an arc is staked at the curve spacing, and its lines at the usual one" wit
     """
 
   with_tool(() => {
-    expect run_command("- --curve-spacing 5", input: input)
+    expect run_command("- --curve-spacing 5", input: short_arc())
+      == CommandResult { stdout: table_text + "\n" }
+  })
+}
+
+test "an arc keeps the multiples of the usual spacing" with scenarios {
+  table_text = """
+    station_m,offset_m,northing_m,easting_m,azimuth_deg,centerline_elevation_m,point
+    0.0000,0.0000,5000.0000,2000.0000,30.000000,50.0000,BEGIN
+    20.0000,0.0000,5017.3205,2010.0000,30.000000,50.4000,
+    33.0000,0.0000,5028.5788,2016.5000,30.000000,50.6600,PC
+    40.0000,0.0000,5034.5136,2020.2092,34.010705,50.8000,
+    45.0000,0.0000,5038.5867,2023.1084,36.875494,50.9000,
+    60.0000,0.0000,5049.8670,2032.9741,45.469860,51.2000,
+    62.0000,0.0000,5051.2552,2034.4138,46.615776,51.2400,PT
+    80.0000,0.0000,5063.6192,2047.4955,46.615776,51.6000,
+    90.0000,0.0000,5070.4881,2054.7632,46.615776,51.8000,END
+    """
+
+  with_tool(() => {
+    expect run_command("- --curve-spacing 15", input: short_arc())
       == CommandResult { stdout: table_text + "\n" }
   })
 }

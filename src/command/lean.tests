@@ -1,7 +1,7 @@
 // Banks that run onto a curve that turns the other way.
 import server/scenarios { CommandResult, run_command }
 import /src/main { rejection, with_tool }
-import /src/samples { right_left_arcs_between_lines, superelevation_of }
+import /src/samples { profile_of, right_left_arcs_between_lines, road_file, superelevation_of }
 
 fn full_bank_overlap(line: Int, station: Str, size: Str) -> Text {
   cause = "the <Superelevation> would lean a reverse curve outward, since its full bank overlaps it"
@@ -86,5 +86,35 @@ test "either end of a bank may share just the gap tolerance with a reverse curve
   input = right_left_arcs_between_lines(superelevation_of(stations, "6"))
   with_tool(() => {
     expect run_command("- --crown 2", input: input).stderr == messages
+  })
+}
+
+test "each piece that turns the other way is judged alone" with scenarios {
+  pieces = """
+    <Curve rot="cw" length="100" radius="200"><Start>5000 2000</Start><Center>4900 2173.205080757</Center><End>5070.79719532 2069.145876114</End></Curve>
+    <Curve rot="ccw" length="0.8" radius="200"><Start>5070.79719532 2069.145876114</Start><Center>5241.59439064 1965.086671472</Center><End>5071.214797404 2069.828230601</End></Curve>
+    <Curve rot="ccw" length="0.8" radius="300"><Start>5071.214797404 2069.828230601</Start><Center>5326.784187258 1912.715891907</Center><End>5071.634671835 2070.509189545</End></Curve>
+    <Line length="58.4"><Start>5071.634671835 2070.509189545</Start><End>5102.351767108 2120.178295214</End></Line>
+    """
+
+  bank = superelevation_of("-30 -10 20 110 140 160", "6")
+  profile = profile_of("<PVI>0 50</PVI><PVI>160 50</PVI>")
+  input = road_file("staStart='0' length='160'", pieces, bank + profile)
+  table_text = """
+    station_m,offset_m,northing_m,easting_m,azimuth_deg,centerline_elevation_m,cross_slope_pct,pavement_elevation_m,point
+    0.0000,-3.5000,5001.7500,1996.9689,30.000000,50.0000,2.0000,50.0700,BEGIN RC
+    20.0000,-3.5000,5018.8359,2008.0074,35.729578,50.0000,6.0000,50.2100,FS
+    100.0000,-3.5000,5073.7861,2067.3248,58.647890,50.0000,6.0000,50.2100,PRC
+    100.8000,-3.5000,5074.1964,2067.9953,58.418707,50.0000,6.0000,50.2100,PCC
+    101.6000,-3.5000,5074.6114,2068.6683,58.265918,50.0000,6.0000,50.2100,PT
+    110.0000,-3.5000,5079.0296,2075.8125,58.265918,50.0000,6.0000,50.2100,FS
+    130.0000,-3.5000,5089.5492,2092.8224,58.265918,50.0000,2.0000,50.0700,RC
+    140.0000,-3.5000,5094.8090,2101.3274,58.265918,50.0000,0.0000,50.0000,LC
+    160.0000,-3.5000,5105.3285,2118.3374,58.265918,50.0000,-2.0000,49.9300,END NC
+    """
+
+  with_tool(() => {
+    expect run_command("- --crown 2 --gap-tolerance 1 -s 100 -o -3.5", input: input)
+      == CommandResult { stdout: table_text + "\n" }
   })
 }

@@ -1,5 +1,5 @@
 // Pieces that don't fit, and the tolerances that judge them.
-import server/scenarios { run_command }
+import server/scenarios { CommandResult, run_command }
 import /src/main { rejection, with_tool }
 import /src/samples { profile_of, road_file, straight_road, survey_feet }
 
@@ -82,5 +82,32 @@ test "a stated length can't bridge a gap between one piece's End and the next St
       "station 1105.0045: the pieces miss each other by 0.009 m (--gap-tolerance allows 0.005 m)",
       "the alignment is rejected",
     ])
+  })
+}
+
+test "a joint needs both of its tolerances, and is then staked on the later piece" with scenarios {
+  pieces = """
+    <Line length="60"><Start>5000 2000</Start><End>5051.961524227 2030</End></Line>
+    <Curve rot="cw" length="50" radius="250"><Start>5051.973524227 2030.016</Start><Center>4926.784634414 2246.413185442</Center><End>5092.469565255 2059.200729414</End></Curve>
+    """
+
+  profile = profile_of("<PVI>0 50</PVI><PVI>110 52.2</PVI>")
+  input = road_file("staStart='0' length='110'", pieces, profile)
+  table_text = """
+    station_m,offset_m,northing_m,easting_m,azimuth_deg,centerline_elevation_m,point
+    0.0000,0.0000,5000.0000,2000.0000,30.000000,50.0000,BEGIN
+    50.0000,0.0000,5043.3013,2025.0000,30.000000,51.0000,
+    60.0000,0.0000,5051.9735,2030.0160,30.050000,51.2000,PC
+    100.0000,0.0000,5084.8505,2052.7248,39.217325,52.0000,
+    110.0000,0.0000,5092.4696,2059.2007,41.509156,52.2000,END
+    """
+
+  with_tool(() => {
+    expect run_command("- --gap-tolerance 0.02", input: input) == rejection([
+      "station 60.0000: the pieces differ in direction by 0.05 degrees (--angle-tolerance allows 0.01 degrees)",
+      "the alignment is rejected",
+    ])
+    expect run_command("- --gap-tolerance 0.02 --angle-tolerance 0.05 -s 50", input: input)
+      == CommandResult { stdout: table_text + "\n" }
   })
 }

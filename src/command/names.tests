@@ -1,7 +1,7 @@
 // Choosing an alignment or a profile by its name, which two may share.
 import server/scenarios { CommandResult, run_command }
 import /src/main { rejection, with_tool }
-import /src/samples { document, finished, old_road, road_with }
+import /src/samples { document, finished, old_road, profile_of, road_file, road_with }
 import ./profiles { passed_over, table_with }
 
 // Each is on a line of its own, from line 3.
@@ -91,6 +91,36 @@ test "each name in a message can be chosen, or else has advice to rename it and 
           )
         }
       }
+    }
+  })
+}
+
+test "the alignment that's chosen is staked, whatever another or a parcel holds" with scenarios {
+  pieces = """
+    <Curve rot="cw" length="40" radius="200"><Start>5000 2000</Start><Center>4900 2173.205080757</Center><End>5032.417195268 2023.319503074</End></Curve>
+    <Curve rot="cw" length="30" radius="100"><Start>5032.417195268 2023.319503074</Start><Center>4966.208597634 2098.262291916</Center><End>5051.607195294 2046.232689594</End></Curve>
+    """
+
+  profile = profile_of("<PVI>0 50</PVI><PVI>70 51.4</PVI>")
+  other = "<Alignment name='B' staStart='0'><CoordGeom><Chain>1 2</Chain></CoordGeom></Alignment>"
+  parcel =
+    "<Parcels><Parcel name='Lot 1'><Alignments><StaEquation/></Alignments></Parcel></Parcels>"
+  input = road_file("name='A' staStart='0' length='70'", pieces, profile)
+    .replace("</Alignments>", "{other}</Alignments>{parcel}")
+  table_text = """
+    station_m,offset_m,northing_m,easting_m,azimuth_deg,centerline_elevation_m,point
+    0.0000,0.0000,5000.0000,2000.0000,30.000000,50.0000,BEGIN
+    40.0000,0.0000,5032.4172,2023.3195,41.459156,50.8000,PCC
+    50.0000,0.0000,5039.5682,2030.3037,47.188734,51.0000,
+    70.0000,0.0000,5051.6072,2046.2327,58.647890,51.4000,END
+    """
+
+  with_tool(() => {
+    expect run_command("- --alignment A -s 50", input: input)
+      == CommandResult { stdout: table_text + "\n" }
+    expect run_command("-", input: input) == CommandResult {
+      exit_code: 2,
+      stderr: "stakeout: choose the alignment with --alignment: the file has \"A\", \"B\"\n",
     }
   })
 }

@@ -2,7 +2,7 @@
 import server/scenarios { CommandResult, run_command }
 import /src/main { Tenths, warned_of, with_tool }
 import /src/road { unchecked_length }
-import /src/samples { feet, profile_of, straight_road, survey_feet }
+import /src/samples { feet, profile_of, road_file, straight_road, survey_feet }
 
 test "the example's table has its round stations and its landmarks" with scenarios {
   table_text = """
@@ -87,5 +87,36 @@ test "the offsets are staked in the order given, however many there are" with sc
   with_tool(() => {
     expect run_command("- -s 500 {options}", input: input).stdout.lines()[1..].join("\n")
       == expected.join("\n")
+  })
+}
+
+test "two spirals can meet, from a named point and over an unsymmetric vertical curve"
+    with scenarios {
+  pieces = """
+    <Line length="80"><Start pntRef="P1"/><End>5069.282032303 2040</End></Line>
+    <Spiral spiType="clothoid" rot="ccw" length="100" radiusStart="INF" radiusEnd="600"><Start>5069.282032303 2040</Start><PI>5127.038074691 2073.34546662</PI><End>5157.212651469 2087.560855821</End></Spiral>
+    <Spiral spiType="clothoid" rot="ccw" length="100" radiusStart="600" radiusEnd="INF"><Start>5157.212651469 2087.560855821</Start><PI>5187.387228246 2101.776245022</PI><End>5249.874842484 2125.078147161</End></Spiral>
+    """
+
+  crest = "<UnsymParaCurve lengthIn='40' lengthOut='80'>1120 303.6</UnsymParaCurve>"
+  profile = profile_of("<PVI>1000 300</PVI>{crest}<PVI>1280 300.4</PVI>")
+  points = "<CgPoints><CgPoint name='P1'>5000 2000 299</CgPoint></CgPoints>"
+  input = road_file("staStart='1000' length='280'", pieces, profile, survey_feet)
+    .replace("<Alignments>", "{points}<Alignments>")
+  table_text = """
+    station_usft,offset_usft,northing_usft,easting_usft,azimuth_deg,centerline_elevation_usft,point
+    1000.0000,12.0000,4994.0000,2010.3923,30.000000,300.0000,BEGIN
+    1050.0000,12.0000,5037.3013,2035.3923,30.000000,301.5000,
+    1080.0000,12.0000,5063.2820,2050.3923,30.000000,302.4000,TS PVC
+    1100.0000,12.0000,5080.6483,2060.3930,29.809014,302.8333,
+    1150.0000,12.0000,5124.7993,2084.7977,27.660422,302.7396,
+    1180.0000,12.0000,5152.0985,2098.4165,25.225352,302.3583,SS
+    1200.0000,12.0000,5170.6489,2106.8059,23.506478,302.0000,PVT
+    1250.0000,12.0000,5217.5150,2125.7378,20.880422,301.0000,
+    1280.0000,12.0000,5245.6820,2136.3218,20.450703,300.4000,END
+    """
+
+  with_tool(() => {
+    expect run_command("- -s 50 -o 12", input: input) == CommandResult { stdout: table_text + "\n" }
   })
 }

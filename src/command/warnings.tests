@@ -2,7 +2,7 @@
 import server/scenarios { CommandResult, run_command }
 import /src/main { warned_of, with_tool }
 import /src/road { unchecked_length }
-import /src/samples { finished, profile_of, road_with, straight_road }
+import /src/samples { finished, profile_of, road_file, road_with, straight_road }
 
 test "every warning is told, and the table is still printed" with scenarios {
   input = straight_road("<CrossSects/><Cant/><Superelevation/>").replace("Units", "Other")
@@ -60,5 +60,30 @@ test "with a crown, no warning says that every elevation is the centerline's" wi
 
   with_tool(() => {
     expect run_command("- --crown 2", input: input).stderr == warnings + "\n"
+  })
+}
+
+test "a short profile's tolerated grade break is staked, but its end isn't" with scenarios {
+  line = "<Line length='100'><Start>5000 2000</Start><End>5086.602540378 2050</End></Line>"
+  profile = profile_of("<PVI>0 50</PVI><PVI>30 50.3</PVI><PVI>70 50.78</PVI>")
+  input = road_file("staStart='0' length='100'", line, profile)
+  table_text = """
+    station_m,offset_m,northing_m,easting_m,azimuth_deg,centerline_elevation_m,point
+    0.0000,0.0000,5000.0000,2000.0000,30.000000,50.0000,BEGIN
+    20.0000,0.0000,5017.3205,2010.0000,30.000000,50.2000,
+    30.0000,0.0000,5025.9808,2015.0000,30.000000,50.3000,PVI
+    40.0000,0.0000,5034.6410,2020.0000,30.000000,50.4200,
+    60.0000,0.0000,5051.9615,2030.0000,30.000000,50.6600,
+    80.0000,0.0000,5069.2820,2040.0000,30.000000,,
+    100.0000,0.0000,5086.6025,2050.0000,30.000000,,END
+    """
+
+  with_tool(() => {
+    expect run_command("- --grade-tolerance 0.2", input: input) == CommandResult {
+      stdout: table_text + "\n",
+      stderr: warned_of([
+        "the profile only covers stations 0.0000 to 70.0000, so other elevations are left empty",
+      ]),
+    }
   })
 }
