@@ -1,13 +1,15 @@
 // Finds one alignment in a LandXML document, and reads it. Other alignments, surfaces and the like
 // only have to be well-formed XML.
-import ./alignment { Alignment, NonDesign, Unit }
+import ./alignment { Alignment, NonDesign }
 import ./bank { Crown }
 import ./landxml/coord_geom
 import ./landxml/names { Names, name_of }
+import ./landxml/parts
 import ./landxml/points { NamedPoints }
 import ./landxml/prof_align
 import ./landxml/superelevation
-import ./landxml/values { allow_only, only_child, optional_child }
+import ./landxml/units { read_unit }
+import ./landxml/values { only_child }
 import ./xml { Element }
 
 // A name is only needed where the file has more than one to choose from, or for a profile that
@@ -16,14 +18,6 @@ pub data Choice { alignment: Text? = none, profile: Text? = none, crown: Crown? 
 
 // The user's choice doesn't pick out exactly one of the file's alignments or profiles.
 pub data BadChoice { message: Text }
-
-// These don't move the centerline or its profile.
-const beside_centerline: List<Str> = ["Superelevation", "Cant", "CrossSects"]
-
-// These would be skipped if they stood beside an alignment, and not in it.
-const road_parts: List<Str> = [
-  "Superelevation", "StaEquation", "Profile", "CoordGeom", "Line", "Curve", "Spiral",
-]
 
 pub fn read(bytes: [u8], choice: Choice) -> Alignment {
   // The result is read from the alignment that the user chose, or else from the file's only one.
@@ -39,7 +33,7 @@ pub fn read(bytes: [u8], choice: Choice) -> Alignment {
 
   // No part of a road stands outside the alignments, where it would be skipped.
   claim if succeeds {
-    xml.parse(bytes, unwanted: ["Surfaces"]) returns root and has_no_loose_part(root)
+    xml.parse(bytes, unwanted: ["Surfaces"]) returns root and parts.has_no_loose_part(root)
   }
 
   // A terrain model can have millions of elements.
@@ -48,41 +42,17 @@ pub fn read(bytes: [u8], choice: Choice) -> Alignment {
     fail root.error("is the root element, so this isn't LandXML")
   }
 
-  refuse_loose_parts(root)
+  parts.refuse_loose_parts(root)
   alignments = grandchildren(root, "Alignments", "Alignment")
   element = choose(alignments, choice.alignment, Names("alignment", alignments))
     else fail root.error("has no <Alignment>")
   with_pavement(read_alignment(root, element, choice.profile), element, choice.crown)
 }
 
-fn refuse_loose_parts(parent: Element) {
-  claim succeeds == has_no_loose_part(parent)
-
-  for child in parent.children {
-    if road_parts.has(child.name) {
-      fail child.error("is outside any <Alignment>, and the stakes could be wrong without it")
-    }
-
-    if child.name == "Alignments" { refuse_loose_parts(child) }
-  }
-}
-
-// This spells the names out again, so that a slip in the reader's list can't change it too.
-spec fn has_no_loose_part(parent: Element) -> Bool {
-  every child in parent.children {
-    match child.name {
-      "Superelevation" | "StaEquation" | "Profile" | "CoordGeom" => false
-      "Line" | "Curve" | "Spiral" => false
-      "Alignments" => has_no_loose_part(child)
-      else => true
-    }
-  }
-}
-
 fn read_alignment(root: Element, element: Element, profile_name: Text?) -> Alignment {
   // No geometry stands where it wouldn't be read.
   claim if succeeds {
-    every part in element.children { is_known_part(part) }
+    every part in element.children { parts.is_known_part(part) }
   }
 
   // The centerline is read from its CoordGeom, and there's no second one.
@@ -144,13 +114,7 @@ fn read_alignment(root: Element, element: Element, profile_name: Text?) -> Align
     }
   }
 
-  // Start and AlignPIs only repeat what the CoordGeom says. A StaEquation is among those refused.
-  allow_only(element, beside_centerline + ["CoordGeom", "Profile", "Start", "AlignPIs"])
-  for child in element.children {
-    if child.name == "Profile" { allow_only(child, ["ProfAlign", "ProfSurf"]) }
-  }
-
-  values.refuse_hidden_geometry(element)
+  parts.refuse_unknown_parts(element)
   names = Names("profile", grandchildren(element, "Profile", "ProfAlign"))
   profile = choose(candidate_profiles(element, profile_name), profile_name, names)
   geometry = only_child(element, "CoordGeom")
@@ -163,9 +127,7 @@ fn read_alignment(root: Element, element: Element, profile_name: Text?) -> Align
     profile: if profile is some(chosen) { prof_align.read_profile(chosen) } else { none },
     pavement: none,
     non_designs: non_designs(element, profile_name, names),
-    unapplied: beside_centerline
-      .filter(name => element.children.any(child => child.name == name))
-      .map(name => copy name),
+    unapplied: parts.unapplied(element),
   }
 }
 
@@ -197,16 +159,6 @@ fn with_pavement(take alignment: Alignment, element: Element, crown: Crown?) -> 
   alignment
 }
 
-// This spells the names out again, so that a slip in the reader's lists can't change it too.
-spec fn is_known_part(part: Element) -> Bool {
-  match part.name {
-    "CoordGeom" | "Start" | "AlignPIs" | "Feature" => true
-    "Superelevation" | "Cant" | "CrossSects" => true
-    "Profile" => every child in part.children { child.name is "ProfAlign" | "ProfSurf" | "Feature" }
-    else => false
-  }
-}
-
 spec fn is_design_of(alignment: Element, profile: Element) -> Bool {
   any group in alignment.children {
     group.name == "Profile" and any child in group.children {
@@ -221,8 +173,8 @@ spec fn is_design(profile: Element, group: Element) -> Bool {
     or (has_state(profile, "") and (has_state(group, "proposed") or has_state(group, "")))
 }
 
-spec fn lists_non_designs(listed: [NonDesign], parts: [Element], wanted: Text?) -> Bool {
-  every group in parts {
+spec fn lists_non_designs(listed: [NonDesign], groups: [Element], wanted: Text?) -> Bool {
+  every group in groups {
     if group.name == "Profile" {
       every child in group.children { is_listed(listed, child, group, wanted) }
     }
@@ -358,47 +310,5 @@ fn choose(candidates: [Element], wanted: Text?, names: Names) -> Element? {
     [] => fail BadChoice {
       message: "no {names.kind} is named \"{name}\": {names.offer(candidates)}",
     }
-  }
-}
-
-fn read_unit(root: Element) -> Unit {
-  // Wherever the file states a unit of length, it's this one.
-  claim if succeeds {
-    every units in root.children {
-      if units.name == "Units" {
-        every system in units.children {
-          if system.name is "Metric" | "Imperial" { states_unit(system, result) }
-        }
-      }
-    }
-  }
-
-  units = optional_child(root, "Units") else return :unstated
-  metric = optional_child(units, "Metric")
-  if metric is not none and optional_child(units, "Imperial") is not none {
-    fail units.error("has both <Metric> and <Imperial>")
-  }
-
-  system = metric else only_child(units, "Imperial")
-  (unit, elevation_unit) = match values.attribute(system, "linearUnit") {
-    "meter" => (Unit.meter, "meter")
-    "foot" => (Unit.foot, "feet")
-    "USSurveyFoot" => (Unit.survey_foot, "feet")
-    else => fail system.error("needs its linearUnit to be meter, foot or USSurveyFoot")
-  }
-
-  if system.attributes.get("elevationUnit") is some(stated) and stated != elevation_unit {
-    fail system.error("has different units for lengths and elevations, which isn't supported")
-  }
-
-  unit
-}
-
-spec fn states_unit(system: Element, unit: Unit) -> Bool {
-  values.attribute(system, "linearUnit") returns name and match unit {
-    :meter => name == "meter"
-    :foot => name == "foot"
-    :survey_foot => name == "USSurveyFoot"
-    :unstated => false
   }
 }
