@@ -6,6 +6,7 @@ import system
 import ./alignment { Alignment }
 import ./bank { Crown }
 import ./landxml
+import ./landxml/candidates { BadChoice }
 import ./mismatch { Mismatch, Tolerance, Tolerances }
 import ./road { Offset, Rejected, Road }
 import ./stakeout
@@ -98,7 +99,7 @@ fn run(options: Options) -> u8 {
   alignment = landxml.read(bytes, choice) catch e {
     return match e {
       xml.Error(error) => stop(1, "line {error.line}: {error.message}")
-      landxml.BadChoice(bad) => stop(2, bad.message)
+      BadChoice(bad) => stop(2, bad.message)
     }
   }
 
