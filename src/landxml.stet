@@ -22,8 +22,7 @@ pub fn read(bytes: [u8], choice: Choice) -> Alignment {
   claim if succeeds {
     xml.parse(bytes, unwanted: ["Surfaces"]) returns root and any source in list_alignments(root) {
       is_chosen(source.element, list_alignments(root), choice.alignment)
-        and read_alignment(root, source.element, choice.profile) returns plain
-        and with_pavement(plain, source.element, choice.crown) returns alignment
+        and read_alignment(root, source.element, choice) returns alignment
         and identical(result, alignment)
     }
   }
@@ -42,7 +41,7 @@ pub fn read(bytes: [u8], choice: Choice) -> Alignment {
   parts.refuse_loose_parts(root)
   alignments = Candidates("alignment", list_alignments(root))
   element = alignments.choose(choice.alignment) else fail root.error("has no <Alignment>")
-  with_pavement(read_alignment(root, element, choice.profile), element, choice.crown)
+  read_alignment(root, element, choice)
 }
 
 fn list_alignments(root: Element) -> List<Candidate> {
@@ -65,7 +64,7 @@ fn list_alignments(root: Element) -> List<Candidate> {
   found
 }
 
-fn read_alignment(root: Element, element: Element, profile_name: Text?) -> Alignment {
+fn read_alignment(root: Element, element: Element, choice: Choice) -> Alignment {
   // No geometry stands where it wouldn't be read.
   claim if succeeds {
     every part in element.children { parts.is_known_part(part) }
@@ -89,12 +88,12 @@ fn read_alignment(root: Element, element: Element, profile_name: Text?) -> Align
   claim if succeeds {
     if result.profile is some(profile) {
       any source in list_profiles(element) {
-        is_chosen(source.element, list_profiles(element), profile_name)
+        is_chosen(source.element, list_profiles(element), choice.profile)
           and prof_align.read_profile(source.element) returns read_profile
           and identical(profile, read_profile)
       }
     } else {
-      has_no_choice(list_profiles(element), profile_name)
+      has_no_choice(list_profiles(element), choice.profile)
     }
   }
 
@@ -104,13 +103,13 @@ fn read_alignment(root: Element, element: Element, profile_name: Text?) -> Align
       prof_align.read_profile(source.element) returns read_profile
         and identical(profile, read_profile)
         and (is_design_of(element, source.element)
-          or profile_name is some(name) and name_of(source.element) == name)
+          or choice.profile is some(name) and name_of(source.element) == name)
     }
   }
 
   // A profile that isn't a design is listed for a warning, unless the user named another.
   claim if succeeds {
-    lists_non_designs(result.non_designs, element.children, profile_name)
+    lists_non_designs(result.non_designs, element.children, choice.profile)
   }
 
   // The start and the length that the pieces are checked against are the file's.
@@ -122,54 +121,62 @@ fn read_alignment(root: Element, element: Element, profile_name: Text?) -> Align
   // So is the unit.
   claim if succeeds { result.unit == read_unit(root) }
 
-  // A part that shapes the road, but isn't applied, is named for a warning.
+  // There's a pavement just if there's a crown, and it has this alignment's Superelevations.
   claim if succeeds {
-    every part in element.children {
-      if part.name is "Superelevation" | "Cant" | "CrossSects" { result.unapplied.has(part.name) }
+    if choice.crown is some(crown) {
+      superelevation.read_pavement(element, result.centerline, crown) returns read_pavement
+        and result.pavement is some(pavement)
+        and identical(pavement, read_pavement)
+    } else {
+      result.pavement is none
     }
   }
 
+  // A part that shapes the road, but isn't applied, is named for a warning.
+  claim if succeeds {
+    every part in element.children {
+      if part.name is "Cant" | "CrossSects"
+          or (part.name == "Superelevation" and choice.crown is none) {
+        result.unapplied.has(part.name)
+      }
+    }
+  }
+
+  // Only the first fault is reported, so reordering these steps would change some messages.
   parts.refuse_unknown_parts(element)
   all_profiles = Candidates("profile", list_profiles(element))
-  profile = all_profiles.choose(profile_name)
+  chosen_profile = all_profiles.choose(choice.profile)
   geometry = only_child(element, "CoordGeom")
   stated_start = values.number(element, "staStart")
+  unit = read_unit(root)
+  stated_length = values.optional_number(element, "length")
+  centerline = coord_geom.read_centerline(geometry, stated_start, NamedPoints(root))
+  profile = chosen_profile.map(source => prof_align.read_profile(source))
+  pavement = choice.crown.map(crown => superelevation.read_pavement(element, centerline, crown))
   Alignment {
-    unit: read_unit(root),
+    unit,
     stated_start,
-    stated_length: values.optional_number(element, "length"),
-    centerline: coord_geom.read_centerline(geometry, stated_start, NamedPoints(root)),
-    profile: if profile is some(chosen) { prof_align.read_profile(chosen) } else { none },
-    pavement: none,
-    non_designs: non_designs(all_profiles, profile_name),
-    unapplied: parts.unapplied(element),
+    stated_length,
+    centerline,
+    profile,
+    pavement,
+    non_designs: non_designs(all_profiles, choice.profile),
+    unapplied: parts.unapplied(element, has_pavement: choice.crown is not none),
   }
 }
 
-fn with_pavement(take alignment: Alignment, element: Element, crown: Crown?) -> Alignment {
-  // A crown changes nothing else that was read.
-  claim if succeeds {
-    identical(result, Alignment {
-      ..old alignment,
-      pavement: result.pavement,
-      unapplied: result.unapplied,
-    })
+// A crown adds the pavement, which takes the place of the warning for a Superelevation. It changes
+// nothing else that's read, and can't make a faulty alignment readable.
+pub proof fn crown_changes_nothing_else(root: Element, element: Element, choice: Choice) {
+  claim if read_alignment(root, element, choice) returns crowned {
+    read_alignment(root, element, Choice { ..choice, crown: none }) returns plain
+      and identical(crowned, Alignment {
+        ..plain,
+        pavement: crowned.pavement,
+        unapplied: crowned.unapplied,
+      })
+      and if choice.crown is not none {
+        crowned.unapplied == plain.unapplied.filter(name => name != "Superelevation")
+      }
   }
-
-  claim if crown is none { succeeds and identical(result, old alignment) }
-
-  // The pavement has this alignment's Superelevations, and the other parts keep their warnings.
-  claim if succeeds and crown is some(percent) {
-    superelevation.read_pavement(element, result.centerline, percent) returns read_pavement
-      and result.pavement is some(pavement)
-      and identical(pavement, read_pavement)
-      and result.unapplied == (old alignment).unapplied.filter(name => name != "Superelevation")
-  }
-
-  if crown is some(percent) {
-    alignment.pavement = superelevation.read_pavement(element, alignment.centerline, percent)
-    alignment.unapplied.retain(name => name != "Superelevation")
-  }
-
-  alignment
 }

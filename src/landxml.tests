@@ -29,6 +29,29 @@ test "a file with no alignment is refused" {
   expect refusal(document("")) == "<LandXML> has no <Alignment>"
 }
 
+test "of several faults, the first that's read is reported" {
+  // Each is the text to replace, its faulty version, and how the message begins.
+  faults = [
+    ("<Cant/>", "<Chain/>", "<Chain>"),
+    ("<ProfSurf/>", "<ProfAlign name='B'/>", "choose the profile"),
+    ("<Feature/>", "<CoordGeom/>", "<Alignment> has more than one"),
+    ("staStart='50'", "", "<Alignment> has no staStart"),
+    ("'meter'", "'mile'", "<Metric>"),
+    ("length='100'", "length='?'", "<Alignment> needs its length"),
+    ("<End>100 0", "<End>100", "<End>"),
+    ("<PVI>150 1", "<PVI>150", "<PVI>"),
+    ("<Superelevation>", "<Superelevation>6", "<Superelevation>"),
+  ]
+
+  profile = "<Profile>{level("A", 1)}<ProfSurf/></Profile>"
+  var text = document(road("A", "<Superelevation></Superelevation>{profile}<Feature/><Cant/>"))
+  expect refusal(text, Choice { crown: 2.0 }) == "accepted"
+  for (sound, faulty, message) in reverse faults {
+    text = text.replace(sound, faulty)
+    expect refusal(text, Choice { crown: 2.0 }).starts_with(message)
+  }
+}
+
 test "whichever character a file loses, it's refused or keeps every piece and vertex" {
   note = each("<!-- note -->", "<?note here?>", "<Feature><![CDATA[note]]></Feature>")
   lines = List.filled_by(3, i => "<Line><Start>{i} 0</Start><End>{i + 1} 0</End></Line>")

@@ -35,6 +35,10 @@ pub spec fn has_no_loose_part(parent: Element) -> Bool {
 }
 
 pub fn refuse_unknown_parts(alignment: Element) {
+  claim if succeeds {
+    every part in alignment.children { is_known_part(part) }
+  }
+
   // Start and AlignPIs only repeat what the CoordGeom says. A StaEquation is among those refused.
   allow_only(alignment, beside_centerline + ["CoordGeom", "Profile", "Start", "AlignPIs"])
   for child in alignment.children {
@@ -55,8 +59,9 @@ pub spec fn is_known_part(part: Element) -> Bool {
 }
 
 // Returns the names of the parts that shape the road, but that the table doesn't allow for.
-pub fn unapplied(alignment: Element) -> List<Text> {
+pub fn unapplied(alignment: Element, has_pavement: Bool) -> List<Text> {
   beside_centerline
+    .filter(name => not (has_pavement and name == "Superelevation"))
     .filter(name => alignment.children.any(child => child.name == name))
     .map(name => copy name)
 }

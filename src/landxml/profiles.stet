@@ -12,6 +12,14 @@ pub fn list_profiles(alignment: Element) -> List<Candidate> {
     []
   }))
 
+  claim every group in alignment.children {
+    every child in group.children { has_if_non_design(result, child, group) }
+  }
+
+  claim every profile in result {
+    if profile.non_design_state is none { is_design_of(alignment, profile.element) }
+  }
+
   var found = List<Candidate>()
   for group in alignment.children {
     if group.name != "Profile" { continue }
@@ -25,8 +33,20 @@ pub fn list_profiles(alignment: Element) -> List<Candidate> {
   found
 }
 
+spec fn has_if_non_design(list: [Candidate], child: Element, group: Element) -> Bool {
+  if group.name == "Profile" and child.name == "ProfAlign" and not is_design(child, group) {
+    any profile in list {
+      identical(profile.element, child) and profile.non_design_state is not none
+    }
+  }
+}
+
 // If the user named a profile, no other is listed.
 pub fn non_designs(profiles: Candidates, wanted: Text?) -> List<NonDesign> {
+  claim every profile in profiles.list {
+    profile.non_design_state is none or is_listed_if_relevant(result, profile.element, wanted)
+  }
+
   var found = List<NonDesign>()
   for profile in profiles.list {
     name = name_of(profile.element)
@@ -77,21 +97,18 @@ spec fn has_state(element: Element, state: Str) -> Bool {
 pub spec fn lists_non_designs(listed: [NonDesign], groups: [Element], wanted: Text?) -> Bool {
   every group in groups {
     if group.name == "Profile" {
-      every child in group.children { is_listed_unless_exempt(listed, child, group, wanted) }
+      every child in group.children {
+        if child.name == "ProfAlign" and not is_design(child, group) {
+          is_listed_if_relevant(listed, child, wanted)
+        }
+      }
     }
   }
 }
 
-spec fn is_listed_unless_exempt(
-  listed: [NonDesign],
-  child: Element,
-  group: Element,
-  wanted: Text?,
-) -> Bool {
-  child.name != "ProfAlign"
-    or is_design(child, group)
-    or (wanted is some(name) and name != name_of(child))
-    or any entry in listed {
-      entry.name == name_of(child) and entry.is_used == (wanted is not none)
-    }
+// A profile needn't be listed if the user named another.
+spec fn is_listed_if_relevant(listed: [NonDesign], profile: Element, wanted: Text?) -> Bool {
+  (wanted is some(name) and name != name_of(profile)) or any entry in listed {
+    entry.name == name_of(profile) and entry.is_used == (wanted is not none)
+  }
 }
