@@ -5,6 +5,7 @@ import ./centerline { Centerline }
 import ./mismatch { Mismatch, Tolerance, is_within }
 import ./plan { Shape, Side }
 import ./stations { Station, Stretch, nearest_station }
+import ./wording { at_line }
 
 pub fn mismatches(banks: [Bank], centerline: Centerline, gap: Tolerance) -> List<Mismatch> {
   claim result.is_empty() == every bank in banks { is_acceptable(bank, centerline, gap) }
@@ -43,7 +44,7 @@ fn warning(bank: Bank, station: Station) -> Text {
   "{problem(bank)} from station {station}, where the road turns the other way"
 }
 
-fn problem(bank: Bank) -> Text { "line {bank.line}: <Superelevation> leans a curve outward" }
+fn problem(bank: Bank) -> Text { at_line(bank.line, "<Superelevation> leans a curve outward") }
 
 // Returns the first stretch between `first` and `last` that's longer than `gap`, and is on a piece
 // that turns away from the bank's inside.

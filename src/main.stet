@@ -11,6 +11,7 @@ import ./mismatch { Mismatch, Tolerance, Tolerances }
 import ./road { Offset, Rejected, Road }
 import ./stakeout
 import ./stations { Spacing }
+import ./wording { at_line }
 import ./xml
 
 // Prints a stakeout table for a LandXML 1.2 road alignment, as CSV, in the file's units.
@@ -98,7 +99,7 @@ fn run(options: Options) -> u8 {
 
   alignment = landxml.read(bytes, choice) catch e {
     return match e {
-      xml.Error(error) => stop(1, "line {error.line}: {error.message}")
+      xml.Error(error) => stop(1, at_line(error.line, error.message))
       BadChoice(bad) => stop(2, bad.message)
     }
   }

@@ -1,4 +1,5 @@
 // The ways in which a road's pieces can fail to fit, and how much of each the user accepts.
+import ./wording { at_line }
 
 pub type Tolerance = F64 where 0.0 <= it <= 1e9, "has to be from 0 to a billion"
 
@@ -74,5 +75,5 @@ pub fn Mismatch.describe(self, length_unit: Str) -> Text {
   size = "{@size.without_exponent()}{unit}"
   limit = "{option} allows {@allowed.without_exponent()}{unit}"
   problem = "station {@station.round_to(4).to_fixed(4)}: {@kind.wording} by {size} ({limit})"
-  if @line is some(line) { "line {line}: {problem}" } else { problem }
+  if @line is some(line) { at_line(line, problem) } else { problem }
 }

@@ -3,6 +3,7 @@ import ./bank { Bank, Crown }
 import ./mismatch { Mismatch, Tolerances, check, is_listed, is_within }
 import ./plan { Side }
 import ./stations { Landmark, Station }
+import ./wording { at_line }
 
 pub type Pavement {
   pub readonly crown: Crown,
@@ -147,5 +148,5 @@ fn tie_warning(station: Station) -> Text {
 }
 
 fn blank_warning(line: Int) -> Text {
-  "line {line}: <Superelevation> has no stations and no rate, so it leaves the crown as it is"
+  at_line(line, "<Superelevation> has no stations and no rate, so it leaves the crown as it is")
 }
