@@ -21,17 +21,6 @@ const max_length_tolerances = 10
 // It has `rename_advice` if another profile shares its name.
 pub data NonDesign { name: Text, state: Text, is_used: Bool, rename_advice: Text? }
 
-pub fn NonDesign.warning(self) -> Text {
-  problem = "the profile \"{@name}\" has the state \"{@state}\", so it isn't a design"
-  if @is_used {
-    "{problem}, but it's staked as you asked"
-  } else if @rename_advice is some(advice) {
-    "{problem} and is passed over (to use it, {advice})"
-  } else {
-    "{problem} and is passed over (--profile can choose it)"
-  }
-}
-
 pub data Alignment {
   unit: Unit,
   stated_start: Measure,

@@ -5,7 +5,6 @@ import ./centerline { Centerline }
 import ./mismatch { Mismatch, Tolerance, is_within }
 import ./plan { Shape, Side }
 import ./stations { Station, Stretch, nearest_station }
-import ./wording { at_line }
 
 pub fn mismatches(banks: [Bank], centerline: Centerline, gap: Tolerance) -> List<Mismatch> {
   claim result.is_empty() == every bank in banks { is_acceptable(bank, centerline, gap) }
@@ -26,25 +25,12 @@ pub fn mismatches(banks: [Bank], centerline: Centerline, gap: Tolerance) -> List
   found
 }
 
-pub fn warnings(banks: [Bank], centerline: Centerline, gap: Tolerance) -> List<Text> {
-  claim are_warned_of(result, banks, centerline, gap)
+// Returns the station where any part of the bank begins to lean a curve outward.
+pub fn first_lean(bank: Bank, centerline: Centerline, gap: Tolerance) -> Station? {
+  claim (result is not none) == needs_warning(bank, centerline, gap)
 
-  var found = List<Text>()
-  for bank in banks {
-    opposed = first_opposed(bank, bank.start(), bank.end(), centerline, gap) else continue
-    found.push(warning(bank, opposed.start))
-  }
-
-  found
+  first_opposed(bank, bank.start(), bank.end(), centerline, gap)?.start
 }
-
-fn warning(bank: Bank, station: Station) -> Text {
-  claim is_warning_of(result, bank)
-
-  "{problem(bank)} from station {station}, where the road turns the other way"
-}
-
-fn problem(bank: Bank) -> Text { at_line(bank.line, "<Superelevation> leans a curve outward") }
 
 // Returns the first stretch between `first` and `last` that's longer than `gap`, and is on a piece
 // that turns away from the bank's inside.
@@ -117,24 +103,9 @@ pub spec fn is_acceptable(bank: Bank, centerline: Centerline, gap: Tolerance) ->
   }
 }
 
-spec fn needs_warning(bank: Bank, centerline: Centerline, gap: Tolerance) -> Bool {
+pub spec fn needs_warning(bank: Bank, centerline: Centerline, gap: Tolerance) -> Bool {
   any i in 0..centerline.segments.size {
     leans_outward(bank, bank.entry.normal, bank.exit.normal, centerline, i, gap)
-  }
-}
-
-pub spec fn is_warning_of(text: Str, bank: Bank) -> Bool { text.starts_with(problem(bank)) }
-
-pub spec fn are_warned_of(
-  texts: [Text],
-  banks: [Bank],
-  centerline: Centerline,
-  gap: Tolerance,
-) -> Bool {
-  every bank in banks {
-    if needs_warning(bank, centerline, gap) {
-      any text in texts { is_warning_of(text, bank) }
-    }
   }
 }
 

@@ -11,6 +11,7 @@ import ./mismatch { Mismatch, Tolerance, Tolerances }
 import ./road { Offset, Rejected, Road }
 import ./stakeout
 import ./stations { Spacing }
+import ./warnings
 import ./wording { at_line }
 import ./xml
 
@@ -138,10 +139,12 @@ fn tell_mismatches(mismatches: [Mismatch], length_unit: Str) {
 }
 
 fn tell_warnings(road: Road) {
-  claim tell.calls.size == road.warnings().size
-  claim before tell(message) { message == "warning: {road.warnings()[tell.calls.size]}" }
+  claim tell.calls.size == warnings.for_road(road).size
+  claim before tell(message) {
+    message == "warning: {warnings.for_road(road)[tell.calls.size]}"
+  }
 
-  for warning in road.warnings() { tell("warning: {warning}") }
+  for warning in warnings.for_road(road) { tell("warning: {warning}") }
 }
 
 fn tell(message: Str) {

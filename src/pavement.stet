@@ -3,7 +3,6 @@ import ./bank { Bank, Crown }
 import ./mismatch { Mismatch, Tolerances, check, is_listed, is_within }
 import ./plan { Side }
 import ./stations { Landmark, Station }
-import ./wording { at_line }
 
 pub type Pavement {
   pub readonly crown: Crown,
@@ -116,37 +115,4 @@ pub fn Pavement.landmarks(self) -> List<Landmark> {
   marks.sort_by(((station, mark)) => (station, Int(mark)))
   marks.dedup()
   marks.map(((station, mark)) => Landmark { station, label: mark.label })
-}
-
-// Each Superelevation governs at least where it begins, or else has a warning.
-pub spec fn Pavement.is_applied_or_warned_of(self, warnings: [Text]) -> Bool {
-  (every line in @blank_lines { warnings.has(blank_warning(line)) }) and every bank in @banks {
-    (@bank_at(bank.start()) is some(governing) and identical(governing, bank))
-      or warnings.has(tie_warning(bank.start()))
-  }
-}
-
-pub fn Pavement.warnings(self) -> List<Text> {
-  claim @is_applied_or_warned_of(result)
-
-  var warnings = @blank_lines.map(blank_warning)
-
-  // A gap tolerance that's as long as a bank lets another hide it altogether.
-  for i in 1..@banks.size {
-    invariant every j in 1..i {
-      if @banks[j - 1].start() == @banks[j].start() { warnings.has(tie_warning(@banks[j].start())) }
-    }
-
-    if @banks[i - 1].start() == @banks[i].start() { warnings.push(tie_warning(@banks[i].start())) }
-  }
-
-  warnings
-}
-
-fn tie_warning(station: Station) -> Text {
-  "station {station}: more than one <Superelevation> begins here, and the last in the file governs"
-}
-
-fn blank_warning(line: Int) -> Text {
-  at_line(line, "<Superelevation> has no stations and no rate, so it leaves the crown as it is")
 }

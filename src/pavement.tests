@@ -1,5 +1,6 @@
 import ./bank { Transition }
 import ./mismatch { default_tolerances }
+import ./warnings
 
 // A right turn at 6%, each of whose transitions is 1 long.
 fn bank_over(start: Station, end: Station) -> Bank {
@@ -53,7 +54,7 @@ test "every pair that overlaps is listed, with the length that they share" {
 test "of two banks that begin together, the last in the file governs, with a warning" {
   pavement = Pavement(2.0, [bank_over(0, 10), Bank { ..bank_over(0, 10), rate: 4.0 }], [])
   expect pavement.slope_at(5, :left) == 4.0
-  expect pavement.warnings() == [
+  expect warnings.about_pavement(pavement) == [
     "station 0.0000: more than one <Superelevation> begins here, and the last in the file governs",
   ]
 }

@@ -3,7 +3,7 @@ import ./alignment { Alignment }
 import ./centerline
 import ./lean
 import ./mismatch { Mismatch, Tolerances }
-import ./plan { Point, Side }
+import ./plan { Point }
 import ./stations { Length, Station, nearest_station }
 
 // A distance from the centerline, which is positive to the right when facing higher stations.
@@ -23,7 +23,7 @@ pub type Road { pub readonly alignment: Alignment, pub readonly tolerances: Tole
 
 // However many pieces there are, and whatever stations they state, they add up to the stated length
 // within ten gap tolerances. The 0.00001 is for rounding, even at a tolerance of a billion.
-spec fn is_all_there(alignment: Alignment, tolerances: Tolerances) -> Bool {
+pub spec fn is_all_there(alignment: Alignment, tolerances: Tolerances) -> Bool {
   stated = alignment.stated_length else return true
   total = alignment.centerline.segments.sum(segment => segment.piece.length)
   (total - stated).abs() <= 10.0 * tolerances.gap + 0.00001
@@ -133,21 +133,6 @@ pub proof fn outside_is_never_lower(road: Road, station: Station, inward: Offset
   }
 }
 
-// This goes by the slopes and by the piece that's under them, whatever a bank calls its inside.
-pub proof fn no_curve_leans_unnoticed(road: Road, station: Station, outside: Side, inside: Side) {
-  claim if road.warnings() returns warnings and road.alignment.pavement is some(pavement) {
-    pieces = road.alignment.centerline
-    index = pieces.index_at(station)
-    if lean.turns_away_from(pieces.segment_at(station).piece.shape, outside)
-        and pavement.slope_at(station, outside) < pavement.slope_at(station, inside) {
-      pavement.bank_at(station) is some(bank)
-        and if lean.shares_more_than(pieces, index, bank.start(), bank.end(), road.tolerances.gap) {
-          any warning in warnings { lean.is_warning_of(warning, bank) }
-        }
-    }
-  }
-}
-
 // Two roads that only differ in their pavement have the same stakes.
 pub proof fn crown_moves_no_stake(plain: Road, crowned: Road, station: Station, offset: Offset) {
   require identical(plain.alignment.centerline, crowned.alignment.centerline),
@@ -209,77 +194,4 @@ pub fn Road.labels(self) -> Map<Station, List<Text>> {
   }
 
   labels
-}
-
-// Returns what the user should know about the table before anyone stakes from it.
-pub fn Road.warnings(self) -> List<Text> {
-  claim every name in @alignment.unapplied { result.has(@unapplied_warning(name)) }
-
-  claim every profile in @alignment.non_designs { result.has(profile.warning()) }
-  claim if @alignment.pavement is some(pavement) { pavement.is_applied_or_warned_of(result) }
-
-  // If a bank leans a curve outward, the user is told which bank.
-  claim lean.are_warned_of(result, @alignment.banks(), @alignment.centerline, @tolerances.gap)
-
-  // The pieces add up to a stated length, or else the user is told what they add up to.
-  claim (@alignment.stated_length is not none and is_all_there(@alignment, @tolerances))
-    or result.has(
-      @length_warning(@alignment.centerline.segments.sum(segment => segment.piece.length))
-    )
-
-  // If any station on the road has no elevation, the user is told.
-  claim every station: Station {
-    if @start() <= station <= @end() and @elevation_at(station) is none {
-      any warning in result { warning.ends_with("elevations are left empty") }
-    }
-  }
-
-  // It's enough to look at the ends, since a profile that covers both covers all that's between.
-  prove every station: Station {
-    if @start() <= station <= @end() { F64(@start()) <= F64(station) <= F64(@end()) }
-  } by {
-    if @start() <= station <= @end() {
-      stations.floats_keep_order(@start(), station)  // The profile's start is before it,
-      stations.floats_keep_order(station, @end())    // and its end is after it.
-    }
-  }
-
-  var warnings = @alignment.unapplied.map(name => @unapplied_warning(name))
-  if @alignment.pavement is some(pavement) { warnings.append(pavement.warnings()) }
-  warnings.append(lean.warnings(@alignment.banks(), @alignment.centerline, @tolerances.gap))
-  if @alignment.unit is :unstated { warnings.push("the file doesn't state its units") }
-  if @alignment.stated_length is none {
-    warnings.push(@length_warning(@alignment.centerline.total_length()))
-  }
-
-  warnings.append(@alignment.non_designs.map(profile => profile.warning()))
-  if @alignment.profile is some(profile) {
-    if @elevation_at(@start()) is none or @elevation_at(@end()) is none {
-      range =
-        "{nearest_station(profile.start_station())} to {nearest_station(profile.end_station())}"
-      warnings.push("the profile only covers stations {range}, so other elevations are left empty")
-    }
-  } else {
-    warnings.push("the alignment has no design profile, so the elevations are left empty")
-  }
-
-  warnings
-}
-
-fn Road.length_warning(self, total: F64) -> Text {
-  length = "{total.to_fixed(4)} {@alignment.unit.name_in_text}"
-  "the alignment states no length, so its length couldn't be checked: its pieces add up to {length}"
-}
-
-fn Road.unapplied_warning(self, name: Str) -> Text {
-  // The warning names the part, and says that it isn't applied.
-  claim result.starts_with("<{name}> isn't applied, so ")
-
-  if @alignment.pavement is not none {
-    "<{name}> isn't applied, so the pavement's elevations don't allow for it"
-  } else if name == "Superelevation" {
-    "<{name}> isn't applied, so every elevation is the centerline's (see --crown)"
-  } else {
-    "<{name}> isn't applied, so every elevation is the centerline's"
-  }
 }

@@ -1,13 +1,10 @@
 import ./landxml
 import ./mismatch { default_tolerances, outlines }
 import ./samples { profile_of, straight_road }
+import ./warnings { unchecked_length }
 
-fn read(text: Str) -> Road {
+pub fn read(text: Str) -> Road {
   Road(landxml.read(text, landxml.Choice {}), default_tolerances)
-}
-
-pub fn unchecked_length(total: Str) -> Text {
-  "the alignment states no length, so its length couldn't be checked: its pieces add up to {total}"
 }
 
 test "a stake is beside the centerline, at the centerline's elevation" {
@@ -15,7 +12,7 @@ test "a stake is beside the centerline, at the centerline's elevation" {
   stake = road.stake(1030, 3.5)
   expect stake.point.distance_to(Point { north: 496.5, east: 225.0 }) <= 1e-9
   expect stake.elevation == 10.5
-  expect road.warnings() == [unchecked_length("100.0000 m")]
+  expect warnings.for_road(road) == [unchecked_length("100.0000 m")]
 }
 
 test "a rejection lists the mismatches of the plan and the profile, in order of station" {
@@ -34,7 +31,7 @@ test "an elevation is never guessed beyond the profile and the tolerance" {
   expect road.elevation_at(1005) == 10.0
   expect road.elevation_at(1050.005) == 10.0
   expect road.elevation_at(1050.0051) is none
-  expect road.warnings() == [
+  expect warnings.for_road(road) == [
     unchecked_length("100.0000 m"),
     "the profile only covers stations 1005.0040 to 1050.0000, so other elevations are left empty",
   ]
@@ -45,7 +42,7 @@ test "an elevation is never guessed before the profile starts" {
   expect road.elevation_at(each(1005, 1059, 1059.9949)) is none
   expect road.elevation_at(1059.995) == 10.0
   expect road.elevation_at(1105) == 10.0
-  expect road.warnings() == [
+  expect warnings.for_road(road) == [
     unchecked_length("100.0000 m"),
     "the profile only covers stations 1060.0000 to 1104.9960, so other elevations are left empty",
   ]
@@ -55,28 +52,9 @@ test "a profile that's wholly off the road gives no elevation, and a warning" {
   (first, last) = each((0, 1000), (1110, 2000))
   road = read(straight_road(profile_of("<PVI>{first} 10</PVI><PVI>{last} 10</PVI>")))
   expect road.stake(each(1005, 1050, 1105), 0).elevation is none
-  expect road.warnings() == [
+  expect warnings.for_road(road) == [
     unchecked_length("100.0000 m"),
     "the profile only covers stations {first}.0000 to {last}.0000, so other elevations are left empty",
-  ]
-}
-
-test "there's a warning for each thing that the table lacks" {
-  expect read(straight_road("<Superelevation/>").replace("Units", "Other")).warnings() == [
-    "<Superelevation> isn't applied, so every elevation is the centerline's (see --crown)",
-    "the file doesn't state its units",
-    unchecked_length("100.0000 units"),
-    "the alignment has no design profile, so the elevations are left empty",
-  ]
-}
-
-test "each part that isn't applied has a warning of its own" {
-  name = each("Superelevation", "Cant", "CrossSects")
-  level = profile_of("<PVI>1005 10</PVI><PVI>1105 10</PVI>")
-  hint = if name == "Superelevation" { " (see --crown)" } else { "" }
-  expect read(straight_road("{level}<{name}><Anything/></{name}>")).warnings() == [
-    "<{name}> isn't applied, so every elevation is the centerline's{hint}",
-    unchecked_length("100.0000 m"),
   ]
 }
 

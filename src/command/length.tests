@@ -1,8 +1,8 @@
 // An alignment's stated length, and the warning when it states none.
 import server/scenarios { CommandResult, run_command }
 import /src/main { rejection, warned_of, with_tool }
-import /src/road { unchecked_length }
 import /src/samples { mill_road, profile_of, road_file, road_of_lines }
+import /src/warnings { unchecked_length }
 
 fn wrong_length(station: Str, size: Str, allowed: Str) -> CommandResult {
   problem = "the pieces' total length differs from the alignment's by {size} m"

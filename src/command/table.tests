@@ -1,8 +1,8 @@
 // The table's columns, stations and offsets.
 import server/scenarios { CommandResult, run_command }
 import /src/main { Tenths, warned_of, with_tool }
-import /src/road { unchecked_length }
 import /src/samples { feet, profile_of, road_file, straight_road, survey_feet }
+import /src/warnings { unchecked_length }
 
 test "the example's table has its round stations and its landmarks" with scenarios {
   table_text = """

@@ -1,8 +1,8 @@
 // The warnings of what a table lacks, and their order.
 import server/scenarios { CommandResult, run_command }
 import /src/main { warned_of, with_tool }
-import /src/road { unchecked_length }
 import /src/samples { finished, profile_of, road_file, road_with, straight_road }
+import /src/warnings { unchecked_length }
 
 test "every warning is told, and the table is still printed" with scenarios {
   input = straight_road("<CrossSects/><Cant/><Superelevation/>").replace("Units", "Other")
