@@ -2,9 +2,9 @@
 // That rejects the road if the bank is full there, and otherwise gets a warning.
 import ./bank { Bank }
 import ./centerline { Centerline }
-import ./mismatch { Mismatch, Tolerance, is_within }
+import ./mismatch { Mismatch, Tolerance, check, is_within }
 import ./plan { Shape, Side }
-import ./stations { Station, Stretch, nearest_station }
+import ./stations { Station, nearest_station }
 
 pub fn mismatches(banks: [Bank], centerline: Centerline, gap: Tolerance) -> List<Mismatch> {
   claim result.is_empty() == every bank in banks { is_acceptable(bank, centerline, gap) }
@@ -12,14 +12,8 @@ pub fn mismatches(banks: [Bank], centerline: Centerline, gap: Tolerance) -> List
 
   var found = List<Mismatch>()
   for bank in banks {
-    opposed = first_opposed(bank, bank.entry.full, bank.exit.full, centerline, gap) else continue
-    found.push(Mismatch {
-      kind: :opposed_bank,
-      station: F64(opposed.start),
-      size: F64(opposed.end - opposed.start),
-      allowed: gap,
-      line: bank.line,
-    })
+    mismatch = first_opposed(bank, bank.entry.full, bank.exit.full, centerline, gap) else continue
+    found.push(mismatch)
   }
 
   found
@@ -29,30 +23,31 @@ pub fn mismatches(banks: [Bank], centerline: Centerline, gap: Tolerance) -> List
 pub fn first_lean(bank: Bank, centerline: Centerline, gap: Tolerance) -> Station? {
   claim (result is not none) == needs_warning(bank, centerline, gap)
 
-  first_opposed(bank, bank.start(), bank.end(), centerline, gap)?.start
+  nearest_station((try first_opposed(bank, bank.start(), bank.end(), centerline, gap)).station)
 }
 
-// Returns the first stretch between `first` and `last` that's longer than `gap`, and is on a piece
-// that turns away from the bank's inside.
+// Returns a mismatch for the first piece that turns away from the bank's inside, and has more than
+// `gap` of the stretch from `first` to `last`.
 fn first_opposed(
   bank: Bank,
   first: Station,
   last: Station,
   centerline: Centerline,
   gap: Tolerance,
-) -> Stretch? {
+) -> Mismatch? {
   claim (result is none) == every i in 0..centerline.segments.size {
     not leans_outward(bank, first, last, centerline, i, gap)
   }
+
+  claim if result is some(found) { found.kind is :opposed_bank and found.line == bank.line }
 
   // Only the pieces under the bank are looked at, so that a road with many of both stays quick.
   for i in centerline.index_at(first)..centerline.index_at(last) + 1 {
     if centerline.segments[i].piece.shape.inside() is some(inside) and inside != bank.inside {
       piece = centerline.stretch(i)
       start = max(first, piece.start)
-      end = min(last, piece.end)
-      if end <= start or F64(end - start).round_to(6) <= gap { continue }
-      return Stretch { start, end }
+      shared = min(last, piece.end) - start
+      if check(:opposed_bank, F64(start), F64(shared), gap, bank.line) is [found] { return found }
     }
   }
 

@@ -57,12 +57,22 @@ pub spec fn is_listed(
 }
 
 // Returns the mismatch if it's beyond what's allowed, and otherwise nothing.
-pub fn check(kind: Kind, station: F64, size: F64, allowed: F64) -> List<Mismatch> {
+pub fn check(
+  kind: Kind,
+  station: F64,
+  size: F64,
+  allowed: F64,
+  line: Int? = none,
+) -> List<Mismatch> {
   claim result.is_empty() == is_within(size, allowed)
-  claim is_listed(result, kind, station, size, allowed)
+  claim every found in result {
+    identical(found, Mismatch { kind, station, size: size.round_to(6), allowed, line })
+  }
+
+  claim if line is none { is_listed(result, kind, station, size, allowed) }
 
   rounded = size.round_to(6)
-  if rounded <= allowed { [] } else { [Mismatch { kind, station, size: rounded, allowed }] }
+  if rounded <= allowed { [] } else { [Mismatch { kind, station, size: rounded, allowed, line }] }
 }
 
 pub fn Mismatch.describe(self, length_unit: Str) -> Text {

@@ -2,6 +2,7 @@
 import server/scenarios { CommandResult, run_command }
 import /src/main { rejection, with_tool }
 import /src/samples { profile_of, right_left_arcs_between_lines, road_file, superelevation_of }
+import /src/stations { Station }
 
 fn full_bank_overlap(line: Int, station: Str, size: Str) -> Text {
   cause = "the <Superelevation> would lean a reverse curve outward, since its full bank overlaps it"
@@ -86,6 +87,30 @@ test "either end of a bank may share just the gap tolerance with a reverse curve
   input = right_left_arcs_between_lines(superelevation_of(stations, "6"))
   with_tool(() => {
     expect run_command("- --crown 2", input: input).stderr == messages
+  })
+}
+
+test "a lean's station and size keep their four places, however far out the road is"
+    with scenarios {
+  arcs = """
+    <Curve rot="cw" length="100"><Start>0 0</Start><Center>0 1e9</Center><End>100 0</End></Curve>
+    <Curve rot="ccw" length="100"><Start>100 0</Start><Center>100 -1e9</Center><End>200 0</End></Curve>
+    """
+
+  start: Station = each(-999_999_000.0003, -100, 999_999_000.0007)
+  joint = start + 100
+  (full_end, verdict) = each(
+    (joint, leans_outward(6, "{joint}")),
+    (
+      joint + 12.3457,
+      rejection([full_bank_overlap(6, "{joint}", "12.3457"), "the alignment is rejected"]).stderr,
+    ),
+  )
+  bank =
+    superelevation_of("{start} {start + 1} {start + 2} {full_end} {joint + 50} {joint + 60}", "6")
+  input = road_file("staStart='{start}'", arcs, bank)
+  with_tool(() => {
+    expect run_command("- --crown 2", input: input).stderr.starts_with(verdict)
   })
 }
 
