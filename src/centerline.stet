@@ -5,7 +5,7 @@ import ./stations { Landmark, Measure, Station, Stretch, nearest_station }
 
 // `stated_end` is where the file says that the piece ends, which may not be where it leads.
 pub data Segment { piece: Piece, start_station: Measure, end_station: Measure, stated_end: Point }
-  where start_station <= end_station
+  where start_station <= end_station, piece.shape.keeps_to_one_side()
 
 pub data Centerline { segments: List<Segment> }
   where segments.size > 0,
@@ -16,6 +16,11 @@ pub data Centerline { segments: List<Segment> }
 pub fn Centerline.start_station(self) -> Measure { @segments[0].start_station }
 
 pub fn Centerline.end_station(self) -> Measure { @segments[@segments.size - 1].end_station }
+
+// The road's ends are staked at these stations.
+pub fn Centerline.rounded_start(self) -> Station { nearest_station(@start_station()) }
+
+pub fn Centerline.rounded_end(self) -> Station { nearest_station(@end_station()) }
 
 // Unlike the stations, this leaves out any jumps.
 pub fn Centerline.total_length(self) -> F64 { @segments.sum(segment => segment.piece.length) }
@@ -209,7 +214,7 @@ pub fn Centerline.curves(self) -> List<Stretch> {
       segment.start_station,
       @segments.get(i + 1)?.start_station else @end_station(),
     )
-    if segment.piece.shape.is_curved() { curves.push(@stretch(i)) }
+    if segment.piece.shape.inside() is not none { curves.push(@stretch(i)) }
   }
 
   curves

@@ -35,18 +35,21 @@ pub fn Pose.beside(self, offset: F64) -> Point {
 
 pub type Shape = line | arc(curvature: F64) | clothoid(start_curvature: F64, end_curvature: F64)
 
-pub fn Shape.is_curved(self) -> Bool {
-  match self {
-    :line => false
-    :arc(_) => true
-    :clothoid(first, last) => first != 0.0 or last != 0.0
-  }
-}
-
 // These are as seen when facing higher stations.
 pub type Side = left | right
 
-// Returns the side that it turns toward, or none if it's straight.
+// An arc turns, and a spiral never turns both ways. The reader only makes such shapes, since a
+// piece has one `rot`, and an arc's radius is finite.
+pub fn Shape.keeps_to_one_side(self) -> Bool {
+  match self {
+    :line => true
+    :arc(curvature) => curvature > 0.0 or curvature < 0.0
+    :clothoid(first, last) => (first >= 0.0 and last >= 0.0) or (first <= 0.0 and last <= 0.0)
+  }
+}
+
+// Returns the side that it turns toward, or none if it's straight. The sum of a spiral's curvatures
+// is only 0 if both are, so long as it keeps to one side.
 pub fn Shape.inside(self) -> Side? {
   curvature = match self {
     :line => 0.0

@@ -54,14 +54,14 @@ pub fn Road.new(alignment: Alignment, tolerances: Tolerances) -> Road {
 pub fn Road.start(self) -> Station {
   claim (F64(result) - @alignment.centerline.segments[0].start_station).abs() <= 0.000051
 
-  nearest_station(@alignment.centerline.start_station())
+  @alignment.centerline.rounded_start()
 }
 
 pub fn Road.end(self) -> Station {
   claim @alignment.centerline.segments.last() is some(last)
     and (F64(result) - last.end_station).abs() <= 0.000051
 
-  nearest_station(@alignment.centerline.end_station())
+  @alignment.centerline.rounded_end()
 }
 
 // The azimuth and the elevation are the centerline's, at any offset.

@@ -158,8 +158,7 @@ fn find_inside(element: Element, centerline: Centerline, first: Station, last: S
   below = (first + last).div(2, :floor)
   above = (first + last).div(2, :ceiling)
   middle = "has the middle of its full bank, from station {first} to {last},"
-  if below < nearest_station(centerline.start_station())
-      or above > nearest_station(centerline.end_station()) {
+  if below < centerline.rounded_start() or above > centerline.rounded_end() {
     fail element.error("{middle} off the road")
   }
 
