@@ -39,8 +39,10 @@ pub fn Alignment.banks(self) -> [Bank] {
 pub spec fn Alignment.fits(self, tolerances: Tolerances) -> Bool {
   @centerline.is_smooth(tolerances)
     and (if @profile is some(profile) { profile.is_smooth(tolerances) } else { true })
-    and (if @pavement is some(pavement) { pavement.is_smooth(tolerances) } else { true })
-    and (every bank in @banks() { lean.is_acceptable(bank, @centerline, tolerances.gap) })
+    and (if @pavement is some(pavement) { pavement.has_no_overlap(tolerances) } else { true })
+    and (every bank in @banks() {
+      lean.has_no_opposed_full_bank(bank, @centerline, tolerances.gap)
+    })
     and @has_stated_start(tolerances)
     and @has_stated_length(tolerances)
 }

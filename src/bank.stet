@@ -14,13 +14,13 @@ pub type Rate = F64 where 0.0 < it <= 20.0
 // the full rate.
 pub data Transition { normal: Station, level: Station, full: Station }
 
-pub fn are_in_order(entry: Transition, exit: Transition) -> Bool {
+pub fn stations_rise(entry: Transition, exit: Transition) -> Bool {
   entry.normal < entry.level < entry.full <= exit.full < exit.level < exit.normal
 }
 
 // `line` is where its Superelevation is in the file.
 pub data Bank { entry: Transition, exit: Transition, rate: Rate, inside: Side, line: Int }
-  where are_in_order(entry, exit)
+  where stations_rise(entry, exit)
 
 pub fn Bank.start(self) -> Station { @entry.normal }
 

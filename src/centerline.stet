@@ -1,5 +1,5 @@
 // A road seen from above: a chain of pieces, each at its station.
-import ./mismatch { Mismatch, Tolerances, check, is_listed, is_within }
+import ./mismatch { Mismatch, Tolerances, check, is_within_or_listed, is_within }
 import ./plan { Piece, Point, Pose, Shape, angle_between }
 import ./stations { Landmark, Measure, Station, Stretch, nearest_station }
 
@@ -78,7 +78,7 @@ pub spec fn Centerline.is_listed_in(self, found: [Mismatch], tolerances: Toleran
 
 spec fn end_is_listed(found: [Mismatch], segment: Segment, tolerances: Tolerances) -> Bool {
   miss = segment.piece.end().point.distance_to(segment.stated_end)
-  is_listed(found, :missed_end, segment.end_station, miss, tolerances.gap)
+  is_within_or_listed(found, :missed_end, segment.end_station, miss, tolerances.gap)
 }
 
 spec fn joint_is_listed(
@@ -92,11 +92,11 @@ spec fn joint_is_listed(
   stated_gap = before.stated_end.distance_to(after.piece.start.point)
   kink = angle_between(end.azimuth, after.piece.start.azimuth).to_degrees()
   jump = (after.start_station - before.end_station).abs()
-  is_listed(found, :gap, before.end_station, gap, tolerances.gap)
+  is_within_or_listed(found, :gap, before.end_station, gap, tolerances.gap)
     and (not is_within(gap, tolerances.gap)
-      or is_listed(found, :gap, before.end_station, stated_gap, tolerances.gap))
-    and is_listed(found, :kink, before.end_station, kink, tolerances.angle)
-    and is_listed(found, :station_jump, before.end_station, jump, tolerances.gap)
+      or is_within_or_listed(found, :gap, before.end_station, stated_gap, tolerances.gap))
+    and is_within_or_listed(found, :kink, before.end_station, kink, tolerances.angle)
+    and is_within_or_listed(found, :station_jump, before.end_station, jump, tolerances.gap)
 }
 
 pub fn Centerline.mismatches(self, tolerances: Tolerances) -> List<Mismatch> {
@@ -193,7 +193,7 @@ pub proof fn pieces_start_on_the_road(centerline: Centerline) {
 
 // Returns a stretch for each piece that's curved, in order.
 pub fn Centerline.curves(self) -> List<Stretch> {
-  claim stations.are_in_order(result)
+  claim stations.are_sorted_and_disjoint(result)
   claim every curve in result { @is_boundary(curve.start) and @is_boundary(curve.end) }
   claim every station: Station {
     @is_on_curve(station) == any curve in result { curve.has(station) }

@@ -7,7 +7,7 @@ import ./plan { Shape, Side }
 import ./stations { Station, nearest_station }
 
 pub fn mismatches(banks: [Bank], centerline: Centerline, gap: Tolerance) -> List<Mismatch> {
-  claim result.is_empty() == every bank in banks { is_acceptable(bank, centerline, gap) }
+  claim result.is_empty() == every bank in banks { has_no_opposed_full_bank(bank, centerline, gap) }
   claim are_listed_in(result, banks, centerline, gap)
 
   var found = List<Mismatch>()
@@ -92,7 +92,7 @@ spec fn leans_outward(
     and shares_more_than(centerline, index, first, last, gap)
 }
 
-pub spec fn is_acceptable(bank: Bank, centerline: Centerline, gap: Tolerance) -> Bool {
+pub spec fn has_no_opposed_full_bank(bank: Bank, centerline: Centerline, gap: Tolerance) -> Bool {
   every i in 0..centerline.segments.size {
     not leans_outward(bank, bank.entry.full, bank.exit.full, centerline, i, gap)
   }
@@ -111,7 +111,7 @@ pub spec fn are_listed_in(
   gap: Tolerance,
 ) -> Bool {
   every bank in banks {
-    is_acceptable(bank, centerline, gap) or any mismatch in found {
+    has_no_opposed_full_bank(bank, centerline, gap) or any mismatch in found {
       mismatch.kind is :opposed_bank and mismatch.line == bank.line
     }
   }

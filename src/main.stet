@@ -112,7 +112,10 @@ fn run(options: Options) -> u8 {
 
   tell_warnings(road)
   offsets: List<Offset> = if options.offsets.is_empty() { [0] } else { options.offsets }
-  stakeout.print_table(road, options.spacing, options.curve_spacing else options.spacing, offsets)
+
+  // Each multiple of the spacing is staked anyway, so as a curve spacing it adds no station.
+  curve_spacing = options.curve_spacing else options.spacing
+  stakeout.print_table(road, options.spacing, curve_spacing, offsets)
   0
 }
 

@@ -44,7 +44,7 @@ pub proof fn rounding_an_allowance_is_harmless(size: F64, allowed: F64) {
 }
 
 // The size is within what's allowed, or else `found` has it, with its kind and station.
-pub spec fn is_listed(
+pub spec fn is_within_or_listed(
   found: [Mismatch],
   kind: Kind,
   station: F64,
@@ -69,7 +69,7 @@ pub fn check(
     identical(found, Mismatch { kind, station, size: size.round_to(6), allowed, line })
   }
 
-  claim if line is none { is_listed(result, kind, station, size, allowed) }
+  claim if line is none { is_within_or_listed(result, kind, station, size, allowed) }
 
   rounded = size.round_to(6)
   if rounded <= allowed { [] } else { [Mismatch { kind, station, size: rounded, allowed, line }] }

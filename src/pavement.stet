@@ -1,6 +1,6 @@
 // A road seen in cross section: it has its crown, except where a curve is banked.
 import ./bank { Bank, Crown }
-import ./mismatch { Mismatch, Tolerances, check, is_listed, is_within }
+import ./mismatch { Mismatch, Tolerances, check, is_within_or_listed, is_within }
 import ./plan { Side }
 import ./stations { Landmark, Station }
 
@@ -58,7 +58,7 @@ pub fn Pavement.bank_at(self, station: Station) -> Bank? {
 }
 
 // No two banks overlap by more than the gap tolerance, whether or not they're neighbors.
-pub spec fn Pavement.is_smooth(self, tolerances: Tolerances) -> Bool {
+pub spec fn Pavement.has_no_overlap(self, tolerances: Tolerances) -> Bool {
   every i in 0..@banks.size {
     every j in i + 1..@banks.size { is_within(overlap(@banks[i], @banks[j]), tolerances.gap) }
   }
@@ -76,11 +76,17 @@ spec fn overlap_is_listed(
   later: Bank,
   tolerances: Tolerances,
 ) -> Bool {
-  is_listed(found, :bank_overlap, F64(later.start()), overlap(earlier, later), tolerances.gap)
+  is_within_or_listed(
+    found,
+    :bank_overlap,
+    F64(later.start()),
+    overlap(earlier, later),
+    tolerances.gap,
+  )
 }
 
 pub fn Pavement.mismatches(self, tolerances: Tolerances) -> List<Mismatch> {
-  claim result.is_empty() == @is_smooth(tolerances)
+  claim result.is_empty() == @has_no_overlap(tolerances)
   claim @is_listed_in(result, tolerances)
 
   var found = List<Mismatch>()
@@ -91,7 +97,7 @@ pub fn Pavement.mismatches(self, tolerances: Tolerances) -> List<Mismatch> {
       }
 
       invariant every b in i + 1..j { overlap_is_listed(found, earlier, @banks[b], tolerances) }
-      invariant if @is_smooth(tolerances) { found.is_empty() }
+      invariant if @has_no_overlap(tolerances) { found.is_empty() }
 
       later = @banks[j]
       if later.start() >= earlier.end() { break }

@@ -1,5 +1,5 @@
 // A road seen from the side: straight slopes between vertices, with parabolas at the corners.
-import ./mismatch { Mismatch, Tolerances, check, is_listed, is_within }
+import ./mismatch { Mismatch, Tolerances, check, is_within_or_listed, is_within }
 import ./stations { Landmark, Measure, min_length, nearest_station }
 
 // A point where two slopes meet. Its curve begins `length_in` before it and ends `length_out`
@@ -92,10 +92,10 @@ spec fn Profile.vertex_is_listed(
 ) -> Bool {
   vertex = @vertices[index]
   overlap = @vertices[index - 1].curve_end() - vertex.curve_start()
-  is_listed(found, :overlap, vertex.curve_start(), overlap, tolerances.gap)
+  is_within_or_listed(found, :overlap, vertex.curve_start(), overlap, tolerances.gap)
     and (index == @vertices.size - 1
       or is_rounded(vertex)
-      or is_listed(
+      or is_within_or_listed(
         found,
         :grade_break,
         vertex.station,

@@ -18,7 +18,7 @@ pub type Road { pub readonly alignment: Alignment, pub readonly tolerances: Tole
 
   // No curve is fully banked the wrong way.
   claim every bank in @alignment.banks() {
-    lean.is_acceptable(bank, @alignment.centerline, @tolerances.gap)
+    lean.has_no_opposed_full_bank(bank, @alignment.centerline, @tolerances.gap)
   }
 
 // However many pieces there are, and whatever stations they state, they add up to the stated length

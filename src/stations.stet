@@ -50,7 +50,7 @@ pub data Stretch { start: Station, end: Station }
 // Its end belongs to what comes next.
 pub spec fn Stretch.has(self, station: Station) -> Bool { @start <= station < @end }
 
-pub spec fn are_in_order(stretches: [Stretch]) -> Bool {
+pub spec fn are_sorted_and_disjoint(stretches: [Stretch]) -> Bool {
   every i, stretch in stretches {
     stretch.start <= stretch.end and every j in 0..i { stretches[j].end <= stretch.start }
   }
@@ -65,7 +65,7 @@ pub type Schedule {
   curves: List<Stretch>,
 }
   claim @landmarks.size > 0 and @landmarks.is_sorted()
-  claim are_in_order(@curves)
+  claim are_sorted_and_disjoint(@curves)
   claim every curve in @curves { @landmarks.has(curve.start) and @landmarks.has(curve.end) }
 
 pub fn Schedule.new(
@@ -75,7 +75,7 @@ pub fn Schedule.new(
   take curves: List<Stretch>,
 ) -> Schedule {
   require landmarks.size > 0
-  proved require are_in_order(curves)
+  proved require are_sorted_and_disjoint(curves)
   proved require every curve in curves { landmarks.has(curve.start) and landmarks.has(curve.end) }
 
   claim result.spacing == spacing and result.curve_spacing == curve_spacing

@@ -1,5 +1,5 @@
 // Reads an alignment's Superelevations, each of which banks one curve.
-import /src/bank { Bank, Crown, Rate, Transition, are_in_order }
+import /src/bank { Bank, Crown, Rate, Transition, stations_rise }
 import /src/centerline { Centerline }
 import /src/pavement { Pavement }
 import /src/plan { Side }
@@ -89,7 +89,7 @@ fn read_bank(element: Element, centerline: Centerline, crown: Crown) -> Bank? {
     normal: read_station(element, "EndofRunoutSta"),
   }
 
-  if not are_in_order(entry, exit) {
+  if not stations_rise(entry, exit) {
     order = "BeginRunoutSta < BeginRunoffSta < FullSuperSta <= RunoffSta < StartofRunoutSta < EndofRunoutSta"
     fail element.error("needs its stations to rise, in the order {order}")
   }
