@@ -1,6 +1,7 @@
 // Prints a road's stakeout table, as CSV.
 import ./road { Offset, Road }
-import ./stations { Schedule, Spacing, Station }
+import ./schedule { Schedule }
+import ./stations { Spacing, Station }
 
 // Rows are printed as they're worked out, so a long table takes no more memory than a short one.
 pub fn print_table(road: Road, spacing: Spacing, curve_spacing: Spacing, offsets: [Offset]) {
