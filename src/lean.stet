@@ -39,15 +39,19 @@ fn first_opposed(
     not leans_outward(bank, first, last, centerline, i, gap)
   }
 
-  claim if result is some(found) { found.kind is :opposed_bank and found.line == bank.line }
+  claim if result is some(mismatch) {
+    mismatch.kind is :opposed_bank and mismatch.line == bank.line
+  }
 
   // Only the pieces under the bank are looked at, so that a road with many of both stays quick.
   for i in centerline.index_at(first)..centerline.index_at(last) + 1 {
     if centerline.segments[i].piece.shape.inside() is some(inside) and inside != bank.inside {
       piece = centerline.stretch(i)
       start = max(first, piece.start)
-      shared = min(last, piece.end) - start
-      if check(:opposed_bank, F64(start), F64(shared), gap, bank.line) is [found] { return found }
+      end = min(last, piece.end)
+      if end <= start { continue }
+      found = check(:opposed_bank, F64(start), F64(end - start), gap, bank.line)
+      if not found.is_empty() { return found[0] }
     }
   }
 

@@ -48,9 +48,14 @@ pub fn Shape.keeps_to_one_side(self) -> Bool {
   }
 }
 
-// Returns the side that it turns toward, or none if it's straight. The sum of a spiral's curvatures
-// is only 0 if both are, so long as it keeps to one side.
+// Returns the side that it turns toward, or none if it's straight.
 pub fn Shape.inside(self) -> Side? {
+  // A spiral's curvatures can't cancel out, so their sum is only 0 if both are.
+  claim if @keeps_to_one_side() {
+    (result is none)
+      == (self is :line or (self is :clothoid(first, last) and first == 0.0 and last == 0.0))
+  }
+
   curvature = match self {
     :line => 0.0
     :arc(curvature) => curvature

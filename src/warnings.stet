@@ -142,6 +142,11 @@ fn about_units(alignment: Alignment) -> List<Text> {
 }
 
 fn about_length(alignment: Alignment) -> List<Text> {
+  claim alignment.stated_length is not none
+    or result.has(
+      length_warning(alignment, alignment.centerline.segments.sum(segment => segment.piece.length))
+    )
+
   if alignment.stated_length is not none { return [] }
   [length_warning(alignment, alignment.centerline.total_length())]
 }
