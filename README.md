@@ -1,15 +1,27 @@
 # stakeout
 
-Converts a LandXML 1.2 road alignment into a stakeout table for a paving crew, and rejects one
-whose pieces don't join smoothly. Build it with `stet build`, which writes tmp/main.
+Before a road is paved, surveyors mark it out with stakes. This command makes the table that they
+work from. It reads a road's design from a LandXML 1.2 file, and prints the map coordinates,
+direction and elevation of each stake as CSV. If the road's pieces don't join smoothly, it prints no
+table, and says where they miss and by how much.
 
-It checks that pieces join, and not that a curve is long enough to drive. Even a vertical curve of
-a millimeter lets any change of grade pass.
+Before anyone stakes from a table, read [the limits](#limits-that-could-mislead-a-crew).
 
-**If the alignment states no `length`, a wrong road can look right.** It may have lost its first or
-last piece. An arc with no `length` of its own goes the long way round if its `rot` is wrong, and a
-loop of 450 degrees is staked as 90, since `delta` is ignored. You get the table, and a warning with
-the total of the pieces' lengths. Check that against the plans.
+## Words
+- An **alignment** is the design of one road. Seen from above, its centerline is a chain of
+  **pieces**, which are lines, arcs and spirals. A spiral eases from one radius to another.
+- The **profile** is the road seen from the side. It has straight slopes, or grades, which are joined
+  by vertical curves.
+- A **station** is a distance along the centerline. The file says which station the road starts at.
+- An **offset** is a distance sideways from the centerline. It's positive to the right as you face
+  higher stations, and negative to the left.
+- The **crown** is how steeply the road falls to each side of its centerline, so that water runs off.
+- A **bank** tilts the road on a curve, so that its outside is higher than its inside. LandXML calls
+  it a `Superelevation`.
+
+## Running it
+Build it with `stet build`, which writes tmp/main. This stakes Mill Road every 100 m, and wherever
+its shape changes, at 3.5 m to each side of the centerline:
 
     $ tmp/main examples/mill-road.xml --spacing 100 --offset -3.5 --offset 3.5 | head -n 5
     station_m,offset_m,northing_m,easting_m,azimuth_deg,centerline_elevation_m,point
@@ -17,6 +29,29 @@ the total of the pieces' lengths. Check that against the plans.
     1000.0000,3.5000,4996.9689,2001.7500,60.000000,50.0000,BEGIN
     1050.0000,-3.5000,5028.0311,2041.5513,60.000000,51.0000,TS
     1050.0000,3.5000,5021.9689,2045.0513,60.000000,51.0000,TS
+
+The next road has a banked curve to the right, from station 40 to 100. `--crown` adds the pavement's
+slope and elevation, and `--curve-spacing` adds the stakes at 60 and 80. The left edge is the
+outside of the curve, so it goes from falling by 2% to rising by 6%, and back:
+
+    $ tmp/main examples/banked-road.xml --crown 2 --spacing 100 --curve-spacing 20 --offset -3.5
+    station_m,offset_m,northing_m,easting_m,azimuth_deg,centerline_elevation_m,cross_slope_pct,pavement_elevation_m,point
+    0.0000,-3.5000,5000.0000,1996.5000,0.000000,50.0000,-2.0000,49.9300,BEGIN
+    10.0000,-3.5000,5010.0000,1996.5000,0.000000,50.1000,-2.0000,50.0300,NC
+    20.0000,-3.5000,5020.0000,1996.5000,0.000000,50.2000,0.0000,50.2000,LC
+    30.0000,-3.5000,5030.0000,1996.5000,0.000000,50.3000,2.0000,50.3700,RC
+    40.0000,-3.5000,5040.0000,1996.5000,0.000000,50.4000,4.0000,50.5400,PC
+    50.0000,-3.5000,5050.1708,1996.7543,2.864789,50.5000,6.0000,50.7100,FS
+    60.0000,-3.5000,5060.3161,1997.5167,5.729578,50.6000,6.0000,50.8100,
+    80.0000,-3.5000,5080.4292,2000.5565,11.459156,50.8000,6.0000,51.0100,
+    90.0000,-3.5000,5090.3467,2002.8263,14.323945,50.9000,6.0000,51.1100,FS
+    100.0000,-3.5000,5100.1384,2005.5890,17.188733,51.0000,4.0000,51.1400,PT
+    110.0000,-3.5000,5109.6917,2008.5442,17.188733,51.1000,2.0000,51.1700,RC
+    120.0000,-3.5000,5119.2451,2011.4994,17.188733,51.2000,0.0000,51.2000,LC
+    130.0000,-3.5000,5128.7985,2014.4546,17.188733,51.3000,-2.0000,51.2300,NC
+    140.0000,-3.5000,5138.3518,2017.4098,17.188733,51.4000,-2.0000,51.3300,END
+
+If Mill Road's first point is moved by 20 mm, its pieces no longer join, and it's rejected:
 
     $ sed 's/<Start>5000.000000/<Start>5000.020000/' examples/mill-road.xml | tmp/main -
     stakeout: station 1050.0000: the piece that ends here misses its own End point by 0.009997 m (--gap-tolerance allows 0.005 m)
@@ -43,18 +78,44 @@ if the table can't be written, as on a full disk, and 141 if a pipe's reader has
 In a message's line number, LF, CR LF and a lone CR each count as one line end.
 
 ## The table
-The azimuth is in decimal degrees, clockwise from grid north. **Without `--crown`, the elevation is
-the centerline's at every offset:** no cross slope is applied. These points are staked at any
-spacing:
+Each row is one stake, at one station and one offset. The northing and easting are its map
+coordinates. The azimuth is the road's direction there, in decimal degrees clockwise from grid north.
 
-| Point | Where |
-|-|-|
-| BEGIN, END | The ends of the road |
-| PC, PT | Line to arc, and arc to line |
-| TS, SC, CS, ST | Line to spiral, spiral to arc, arc to spiral, and spiral to line |
-| POT, SS, PCC, PRC | Two lines, two spirals, two arcs that turn the same way, and two that don't |
-| PVC, PVT, PVI | The start and end of a vertical curve, and a vertex with no curve |
-| NC, LC, RC, FS | With `--crown`, where a bank's outside falls by the crown, is level, rises by the crown, and is fully banked. They follow any other names, in this order, once each |
+The last column names the points where the road's shape changes. These are staked at any spacing:
+
+| Point | Stands for | Where it is |
+|-|-|-|
+| BEGIN, END | | The ends of the road |
+| PC | Point of curvature | From a line to an arc |
+| PT | Point of tangency | From an arc to a line |
+| TS | Tangent to spiral | From a line to a spiral |
+| SC | Spiral to curve | From a spiral to an arc |
+| CS | Curve to spiral | From an arc to a spiral |
+| ST | Spiral to tangent | From a spiral to a line |
+| SS | Spiral to spiral | Between two spirals |
+| POT | Point on tangent | Between two lines |
+| PCC | Point of compound curvature | Between two arcs that turn the same way |
+| PRC | Point of reverse curvature | Between two arcs that turn opposite ways |
+| PVC | Point of vertical curvature | The start of a vertical curve |
+| PVT | Point of vertical tangency | The end of a vertical curve |
+| PVI | Point of vertical intersection | Where two grades meet with no vertical curve |
+| NC | Normal crown | Where a bank begins or ends, and its outside falls by the crown |
+| LC | Level crown | Where its outside is level |
+| RC | Reverse crown | Where its outside rises by the crown |
+| FS | Full superelevation | Where the full bank begins or ends |
+
+The last four only appear with `--crown`. They follow any other names, in this order, once each.
+
+## Limits that could mislead a crew
+It checks that pieces join, and not that a curve is long enough to drive. Even a vertical curve of
+a millimeter lets any change of grade pass.
+
+**If the alignment states no `length`, a wrong road can look right.** It may have lost its first or
+last piece. An arc with no `length` of its own goes the long way round if its `rot` is wrong, and a
+loop of 450 degrees is staked as 90, since `delta` is ignored. You get the table, and a warning with
+the total of the pieces' lengths. Check that against the plans.
+
+**Without `--crown`, the elevation is the centerline's at every offset.**
 
 ## Curves
 A string line cuts the corner on a curve. On a radius of 200 m, stakes 20 m apart leave it 250 mm

@@ -1,6 +1,7 @@
 // Documents that several modules' tests share, and the parts that they're built from.
 
 pub const mill_road: Str = embed "../examples/mill-road.xml"
+pub const banked_road: Str = embed "../examples/banked-road.xml"
 
 const meters = "<Metric linearUnit='meter'/>"
 

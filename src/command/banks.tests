@@ -1,12 +1,39 @@
 // Banked curves, and the Superelevations that are refused.
 import server/scenarios { CommandResult, run_command }
 import /src/main { rejection, with_tool }
-import /src/samples { bare_left_right_arcs, six_percent, spiraled_right_curve, superelevation_of }
+import /src/samples {
+  banked_road, bare_left_right_arcs, six_percent, spiraled_right_curve, superelevation_of,
+}
 
 // The banks are out of order, and run past the road's ends. The earlier one ends at station 100.
 fn banked_left_right_arcs(later_start: Str) -> Text {
   later = superelevation_of("{later_start} 120 150 150 190 210", "-2")
   bare_left_right_arcs(later + superelevation_of("-30 -10 30 40 80 100", "-4"))
+}
+
+test "the banked example has the table that README.md shows" with scenarios {
+  table_text = """
+    station_m,offset_m,northing_m,easting_m,azimuth_deg,centerline_elevation_m,cross_slope_pct,pavement_elevation_m,point
+    0.0000,-3.5000,5000.0000,1996.5000,0.000000,50.0000,-2.0000,49.9300,BEGIN
+    10.0000,-3.5000,5010.0000,1996.5000,0.000000,50.1000,-2.0000,50.0300,NC
+    20.0000,-3.5000,5020.0000,1996.5000,0.000000,50.2000,0.0000,50.2000,LC
+    30.0000,-3.5000,5030.0000,1996.5000,0.000000,50.3000,2.0000,50.3700,RC
+    40.0000,-3.5000,5040.0000,1996.5000,0.000000,50.4000,4.0000,50.5400,PC
+    50.0000,-3.5000,5050.1708,1996.7543,2.864789,50.5000,6.0000,50.7100,FS
+    60.0000,-3.5000,5060.3161,1997.5167,5.729578,50.6000,6.0000,50.8100,
+    80.0000,-3.5000,5080.4292,2000.5565,11.459156,50.8000,6.0000,51.0100,
+    90.0000,-3.5000,5090.3467,2002.8263,14.323945,50.9000,6.0000,51.1100,FS
+    100.0000,-3.5000,5100.1384,2005.5890,17.188733,51.0000,4.0000,51.1400,PT
+    110.0000,-3.5000,5109.6917,2008.5442,17.188733,51.1000,2.0000,51.1700,RC
+    120.0000,-3.5000,5119.2451,2011.4994,17.188733,51.2000,0.0000,51.2000,LC
+    130.0000,-3.5000,5128.7985,2014.4546,17.188733,51.3000,-2.0000,51.2300,NC
+    140.0000,-3.5000,5138.3518,2017.4098,17.188733,51.4000,-2.0000,51.3300,END
+    """
+
+  arguments = "- --crown 2 --spacing 100 --curve-spacing 20 --offset -3.5"
+  with_tool(() => {
+    expect run_command(arguments, input: banked_road) == CommandResult { stdout: table_text + "\n" }
+  })
 }
 
 test "a banked curve has its slopes, and its points are staked at any spacing" with scenarios {
