@@ -39,34 +39,28 @@
 - A missing `name` counts as an empty one, so two alignments or profiles that have none share it.
 - Spaces around a `state` are dropped, so a blank one counts as none. Capitals matter: `Proposed`
   isn't a design.
-- The `state` of an alignment or a piece isn't read, since a repaved road keeps its centerline.
 - With `--profile`, the profiles that weren't named get no warning, whatever their state.
 
 ### Pieces
 - Directions come from coordinates: a line's Start and End, an arc's Start and Center, and a
   spiral's Start and PI. A file with coarsely rounded coordinates may need looser tolerances.
-- What only repeats the geometry, such as `AlignPIs` or `delta`, isn't compared with it, and can
-  contradict the pieces with no warning.
 - A stated `length` or `radius` is used in place of the one that the coordinates imply. The piece
   then has to reach its own End within the gap tolerance.
 - An arc that turns by more than 359 degrees has to state its `length`.
 - A piece's stated `staStart` is used, and has to be within the gap tolerance of the station where
   the previous piece ends. The first piece's is compared with the alignment's.
 
-### Stations and offsets
+### Stations
 - Stations, spacings and offsets have four decimal places. A named point is staked at its station
   as rounded to those, and a joint's station belongs to the piece that starts there.
 - A station that falls in a tolerated jump is staked at the end of the piece before it.
 - For `--curve-spacing` and for banks, a curve's ends are its joints' stations as rounded, so it
   includes a tolerated jump after it. Any finite radius makes a curve, however large it is.
-- An offset is measured square to the centerline, even if it reaches past the center of a curve.
 
 ### The profile
 - A vertical curve may overrun the profile's ends by the gap tolerance at most.
 - If the profile is missing or covers only part of the road, the table is still printed, with a
   warning, and the elevations that it doesn't cover are left empty.
-- A profile's first and last slopes are continued by the gap tolerance, plus 0.00005 for the
-  rounding of a station, and no further.
 
 ### Banks
 - The crown and a `Superelevation`'s rate aren't rounded, however many places they have.

@@ -107,15 +107,40 @@ The last column names the points where the road's shape changes. These are stake
 The last four only appear with `--crown`. They follow any other names, in this order, once each.
 
 ## Limits that could mislead a crew
-It checks that pieces join, and not that a curve is long enough to drive. Even a vertical curve of
-a millimeter lets any change of grade pass.
+**A wrong design can look right.**
+- If the alignment states no `length`, it may have lost its first or last piece. An arc with no
+  `length` of its own goes the long way round if its `rot` is wrong, and a loop of 450 degrees is
+  staked as 90. You get the table, and a warning with the total of the pieces' lengths. Check that
+  against the plans.
+- What only repeats the geometry, such as `AlignPIs` or `delta`, isn't compared with it, and can
+  contradict the pieces with no warning.
+- The program checks that pieces join, and not that a curve is long enough to drive. Even a vertical
+  curve of a millimeter lets any change of grade pass.
+- Only a profile's `state` marks it as old, so one that's just named "Existing ground" is staked as
+  the design. The `state` of an alignment or a piece isn't read, since a repaved road keeps its
+  centerline.
 
-**If the alignment states no `length`, a wrong road can look right.** It may have lost its first or
-last piece. An arc with no `length` of its own goes the long way round if its `rot` is wrong, and a
-loop of 450 degrees is staked as 90, since `delta` is ignored. You get the table, and a warning with
-the total of the pieces' lengths. Check that against the plans.
+**An elevation may not be the one that you expect.**
+- Without `--crown`, the elevation is the centerline's at every offset.
+- With it, there's one slope on each side, however far out, and there are no shoulders.
+- A curve with no `Superelevation` keeps the crown, with no warning.
+- A bank's rate is read in percent. One that's written as a fraction, such as 0.06, is staked as
+  0.06% if the crown is no greater.
+- A profile's first and last grades are continued by the gap tolerance, plus 0.00005 for the rounding
+  of a station. So a looser tolerance gives elevations further past its ends.
 
-**Without `--crown`, the elevation is the centerline's at every offset.**
+**Offsets are measured from the centerline, and spacings along it.**
+- On the outside of a curve, stakes are further apart than the spacing.
+- An offset is square to the centerline even if it reaches past the center of a curve, where the
+  stakes then run backward.
+
+**The program has limits of its own.**
+- A warning that can't be written is dropped, and the exit code is still 0.
+- A file in UTF-16 needs its byte order mark, and is refused without it.
+- Parts that aren't used, such as `CgPoints`, can take many times their size in memory. A file with
+  70 MB of points took 750 MB.
+- The messages about a shared name grow with the square of the number of old profiles that share it.
+  For 5,000 of them, the warnings came to 350 MB.
 
 ## Curves
 A string line cuts the corner on a curve. On a radius of 200 m, stakes 20 m apart leave it 250 mm
@@ -129,7 +154,7 @@ the curves, and none on the lines.
   50, 55, 60 and 62. A curve that holds no multiple gains no stake.
 - They're ordinary stations, with no name of their own. One that falls on a named point is staked
   once, with that point's names.
-- **A curve keeps the multiples of `--spacing` too.** At a spacing of 20 and a curve spacing of 15,
+- A curve keeps the multiples of `--spacing` too. At a spacing of 20 and a curve spacing of 15,
   that arc is staked at 33, 40, 45, 60 and 62. For even steps, choose a curve spacing that divides
   the spacing.
 
@@ -139,9 +164,6 @@ the curves, and none on the lines.
   falls. It's empty at offset 0.
 - `pavement_elevation_m`, named for the unit, is the centerline's elevation plus that slope over the
   stake's distance. It's empty wherever the centerline's is.
-
-**There's one slope on each side, however far out, and no shoulders. A curve with no
-`Superelevation` keeps the crown.**
 
 Each `Superelevation` banks the road about its centerline, and may run past the road's ends. Its
 rate is `FullSuperelev`, in percent, ignoring the sign. The outside's slope changes steadily between
