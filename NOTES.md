@@ -59,8 +59,6 @@
 
 ### The profile
 - A vertical curve may overrun the profile's ends by the gap tolerance at most.
-- If the profile is missing or covers only part of the road, the table is still printed, with a
-  warning, and the elevations that it doesn't cover are left empty.
 
 ### Banks
 - The crown and a `Superelevation`'s rate aren't rounded, however many places they have.
@@ -70,8 +68,8 @@
   starts there. A spiral whose radii are both `INF` counts as a line.
 - The overlap of two `Superelevation`s is the length that they share, on the road or off it. Every
   pair that overlaps is listed.
-- In a tolerated overlap, the points of both are staked. If the later ends first, the earlier governs
-  again after it. If they begin together, the later in the file governs, with a warning.
+- In a tolerated overlap, the points of both are staked. If the later ends first, the earlier
+  governs again after it. If they begin together, the later in the file governs, with a warning.
 - A bank is checked against opposed pieces over its whole stretch, even where another governs, or
   where a crown of 0 leaves it level.
 - Each opposed piece is judged alone. At a gap tolerance of 1, a bank that covers 0.8 of each of two

@@ -10,12 +10,13 @@ Before anyone stakes from a table, read [the limits](#limits-that-could-mislead-
 ## Words
 - An **alignment** is the design of one road. Seen from above, its centerline is a chain of
   **pieces**, which are lines, arcs and spirals. A spiral eases from one radius to another.
-- The **profile** is the road seen from the side. It has straight slopes, or grades, which are joined
-  by vertical curves.
+- The **profile** is the road seen from the side. It has straight slopes, or grades, which are
+  joined by vertical curves.
 - A **station** is a distance along the centerline. The file says which station the road starts at.
 - An **offset** is a distance sideways from the centerline. It's positive to the right as you face
   higher stations, and negative to the left.
-- The **crown** is how steeply the road falls to each side of its centerline, so that water runs off.
+- The **crown** is how steeply the road falls to each side of its centerline, so that water runs
+  off.
 - A **bank** tilts the road on a curve, so that its outside is higher than its inside. LandXML calls
   it a `Superelevation`.
 
@@ -59,6 +60,7 @@ If Mill Road's first point is moved by 20 mm, its pieces no longer join, and it'
     stakeout: station 1050.0000: the pieces differ in direction by 0.019852 degrees (--angle-tolerance allows 0.01 degrees)
     stakeout: the alignment is rejected
 
+## Options
 | Option | Default | Meaning |
 |-|-|-|
 | `-s`, `--spacing` | 20 | Stake every station that's a multiple of this. |
@@ -79,7 +81,8 @@ In a message's line number, LF, CR LF and a lone CR each count as one line end.
 
 ## The table
 Each row is one stake, at one station and one offset. The northing and easting are its map
-coordinates. The azimuth is the road's direction there, in decimal degrees clockwise from grid north.
+coordinates. The azimuth is the road's direction there, in decimal degrees clockwise from grid
+north. If the profile doesn't cover a station, its elevation is left empty, with a warning.
 
 The last column names the points where the road's shape changes. These are staked at any spacing:
 
@@ -126,8 +129,8 @@ The last four only appear with `--crown`. They follow any other names, in this o
 - A curve with no `Superelevation` keeps the crown, with no warning.
 - A bank's rate is read in percent. One that's written as a fraction, such as 0.06, is staked as
   0.06% if the crown is no greater.
-- A profile's first and last grades are continued by the gap tolerance, plus 0.00005 for the rounding
-  of a station. So a looser tolerance gives elevations further past its ends.
+- A profile's first and last grades are continued by the gap tolerance, plus 0.00005 for the
+  rounding of a station. So a looser tolerance gives elevations further past its ends.
 
 **Offsets are measured from the centerline, and spacings along it.**
 - On the outside of a curve, stakes are further apart than the spacing.
@@ -225,95 +228,125 @@ rename one of them, and gives the line of each.
   `Alignments`. You're told its name and line. An `Alignments` that's inside something else, such as
   a parcel, is ignored with the rest of that.
 - **Not applied, with a warning:** `Cant` and `CrossSects`, and without `--crown`, `Superelevation`.
-- **Ignored:** `Feature`, ground profiles (`ProfSurf`), the elevations of plan points, and what
-  only repeats the geometry: `AlignPIs`, the alignment's own `Start`, a curve's `PI`, and attributes
-  such as `dir`, `delta` and `chord`. So are other alignments, surfaces and the like. The rest of
-  the file, `AlignPIs`, `ProfSurf` and the parts that aren't applied only have to be well-formed XML.
+- **Ignored:** `Feature`, ground profiles (`ProfSurf`), the elevations of plan points, and what only
+  repeats the geometry: `AlignPIs`, the alignment's own `Start`, a curve's `PI`, and attributes such
+  as `dir`, `delta` and `chord`. So are other alignments, surfaces and the like. The rest of the
+  file, `AlignPIs`, `ProfSurf` and the parts that aren't applied only have to be well-formed XML.
+
+## What has to fit
+Each of these is measured, and judged to six places. One that's beyond its tolerance is a
+*mismatch*, which rejects the road.
+
+| What's measured | How much is allowed |
+|-|-|
+| The gap at a joint, both from where a piece leads and from its stated End | The gap tolerance |
+| The change of direction at a joint | The angle tolerance |
+| The jump in stations at a joint | The gap tolerance |
+| How far a piece misses its own End | The gap tolerance |
+| The overlap of two vertical curves | The gap tolerance |
+| A change of grade with no vertical curve that reaches 0.0001 to each side | The grade tolerance |
+| With `--crown`, the overlap of any two banks, or of a full bank and an opposed piece | The gap tolerance |
+| How far the first station is from the alignment's stated start | The gap tolerance |
+| How far the stations miss the alignment's length, if it states one | A gap tolerance for each piece, up to ten |
+| How far the pieces' own lengths, added up, miss that length | Ten gap tolerances, plus 0.00001 at most for rounding |
 
 ## What's proved, and what's only tested
-The proofs start from the tree that the XML reader gives, and from the options as they were parsed.
-They end at the values that are worked out for a stake: putting those into a row is only tested.
-They're about runs that finish, and don't rule out a crash.
+In short, it's proved that no geometry is skipped, that a road gets a table just when it fits, and
+that no station is missed or moved. Reading the file's text and working out the geometry are only
+tested. The lists below say exactly how far each proof goes. All of the test files were written for
+this project, since none from a CAD program was at hand.
 
+The proofs start from the tree that the XML reader gives, and from the options as they were parsed.
+They end at the values that are worked out for a stake, and putting those into a row is only tested.
+They're about runs that finish, and don't rule out a crash. An index or a sum that's out of range
+stops the program with exit code 101, even partway through a table. Tests with extreme numbers and
+damaged files have found no such input.
+
+### Reading the file
 Proved:
 - **It's your road.** The table is of the file that you named, the alignment and profile that you
   chose, and your spacings, offsets and crown. Its unit is the one that the file states, if any.
-- **It fits.** A road that's read gets a table if each of these, as measured, is within your
-  tolerances, and otherwise gets none. Sizes are judged to six places.
-  - At each joint: the gap, the change of direction and the jump in stations. The gap is measured
-    both from where a piece leads and from its stated End.
-  - How far each piece misses its own End.
-  - Each overlap of vertical curves, and each change of grade with no vertical curve. A curve only
-    counts if it reaches 0.0001 to each side.
-  - With `--crown`, the overlap of any two banks, and of a full bank with each opposed piece.
-  - How far the first station is from the alignment's stated start.
-  - If the alignment states a length, how far the stations miss it. They're allowed one gap
-    tolerance for each piece, up to ten.
-  - How far the pieces' own lengths, added up, miss that length. They're allowed ten gap tolerances,
-    however many pieces there are. Rounding adds 0.00001 to that at most.
-- **A rejected file prints no part of a table.** A road that doesn't fit gets a message for each
-  mismatch of its pieces, its profile and its banks, made from that one's station and measured size.
-  For a full bank on an opposed piece, it's made from the bank's line, and its station and size are
-  only tested.
-- **No geometry is skipped.** An accepted alignment has one `CoordGeom`, and only the elements that
-  are listed above as read, not applied or ignored, each in its proper place. Each `Line`, `Curve`
-  and `Spiral` becomes one piece, in order, with its own kind, Start, End, stated station and stated
-  length. Each point of the chosen profile is kept, in order, with its own station and elevation.
-  The proof doesn't look inside what's ignored or not applied, or a profile that you didn't choose.
-  An accepted file has none of the parts that are listed above as refused outside an alignment.
-- **Neither spacing moves a stake.** Nothing in the row for a station and offset depends on the
-  spacing, the curve spacing or your other offsets.
-- **Nor does `--crown`.** It changes no stake's coordinates, azimuth or centerline elevation. With
-  it, a stake has both a pavement and a centerline elevation, or neither.
-- **A bank's outside is never lower than its inside,** at the same distance from the centerline.
-  Finding which side is the inside is only tested.
-- **No curve leans outward unnoticed.** Wherever a piece's outside has a lower slope than its
-  inside, a warning gives the line of the bank that governs there, unless that bank shares no more
-  than the gap tolerance with the piece. Reading which way a piece turns is only tested, as are the
-  warning's station, and that no other bank gets one.
-- **No bank is too steep.** None of its slopes is steeper than the greater of the crown and its
-  rate, before rounding to print. Where there's no bank, each side falls by the crown.
-- **No `Superelevation` is skipped.** With `--crown`, each one in an accepted alignment becomes a
-  bank with its own six stations and rate, unless it has none of them and gets a warning. Where
-  banks overlap, the one that began last governs. If two that differ begin together, you're warned.
+- **No element is skipped.** An accepted alignment has one `CoordGeom`, and only the elements that
+  are listed above as read, not applied or ignored, each in its proper place. An accepted file has
+  none of the parts that are refused outside an alignment. The proof doesn't look inside what's
+  ignored or not applied, or a profile that you didn't choose.
+- **Each piece is kept,** in order, with its own kind, Start, End, stated station and stated length.
+  So is each point of the chosen profile, with its own station and elevation.
+
+Only tested:
+- The XML, which is also tried on generated documents, and the line of each element or fault.
+- Numbers and points. That includes a piece's direction, radii and side, its length if it states
+  none, and the length of a vertical curve.
+- That geometry is refused inside a `Feature`, a curve's `PI` or the alignment's `Start`, and where
+  it has turned into text.
+- That a valid file isn't refused, and the refusals that go by an attribute or a number.
+
+### Accepting or rejecting a road
+Proved:
+- **A road that's read gets a table just when it fits,** by the measures in
+  [What has to fit](#what-has-to-fit).
+- **A rejected file prints no part of a table.**
+- **Each mismatch of the pieces, the profile or the banks gets a message,** made from its station
+  and measured size. For a full bank on an opposed piece, it's made from the bank's line.
+
+Only tested:
+- The measuring itself, and the station and size of a full bank on an opposed piece.
+- The message for a wrong stated start or length.
+
+### Stations and stakes
+Proved:
 - **No station is missed.** After one header, the table has both ends of the road and every multiple
   of the spacing between them, once each and in order, with a row for each offset, and no station
   off the road. The road runs from its first piece's start to its last piece's end, to four places.
-- **A curve's stations are close enough.** Each curve is staked at both ends and at every multiple
-  of the curve spacing, so its stations are never further apart than that. That's along the
-  centerline: stakes at an offset on the outside are further apart. The curve spacing adds no other
-  station, so none on a line. Reading a spiral's radii, which decide whether it's a curve, is only
-  tested.
-- **No elevation is guessed.** A stake has one wherever the profile covers it, and none beyond the
-  gap tolerance, plus 0.00005, from the profile's ends.
-- **A profile that's marked as old isn't staked as the design.** No elevation comes from a profile
-  whose `state` says that it isn't a design, unless you named it. A table only goes without a
-  profile if the alignment has no design.
-- **You're warned,** before the table:
-  - if the alignment states no length, with the total of its pieces' lengths;
-  - if a station on the road has no elevation;
-  - if the alignment has a `Superelevation`, `Cant` or `CrossSects` that isn't applied;
-  - of each profile that's passed over because it isn't a design, unless you named another;
-  - if the profile that you named isn't a design.
+- **A curve is staked at both ends and at every multiple of the curve spacing,** so its stations are
+  never further apart than that. The curve spacing adds no other station, so none on a line.
+- **No row depends on the spacing, the curve spacing or your other offsets.**
+- **`--crown` changes no stake's coordinates, azimuth or centerline elevation.**
 
 Only tested:
-- The geometry itself: coordinates, the side of an offset, directions, elevations, the pavement's
-  slopes and elevations, and the measuring of a mismatch. On 200 random roads, these match an
-  independent model to the last printed place or two, though an overlap of banks is only tried on
-  examples. Clothoids, which are integrated by Gauss-Legendre quadrature, also match the published
-  Fresnel integrals.
-- Reading the XML, which is also tried on generated documents, and reading its numbers and points.
-  That includes a piece's direction, radius and side, its length if it states none, and the length
-  of a vertical curve, and the line that each element or fault is on.
-- That geometry is refused inside a `Feature`, a curve's `PI` or the alignment's `Start`, and where
-  it has turned into text.
-- That a valid file is read and not refused, and the refusals that go by an attribute or a number,
-  such as that of another kind of spiral.
+- Coordinates, directions and the side of an offset. On 200 random roads, these match an independent
+  model to the last printed place or two, as do elevations, slopes and the sizes of mismatches.
+  Spirals, which are integrated by Gauss-Legendre quadrature, also match the published Fresnel
+  integrals.
 - The named points, apart from the stations of the road's ends and joints.
-- The text of the header and of each message, and the order of the messages.
-- The message for a wrong stated start or length, the warning for missing units, and that a design
-  gets no warning about its state.
-- No file from a CAD program was at hand, so all of the test files were written for this project.
 
-Checked at run time: an index or a sum that's out of range stops the program with exit code 101,
-even partway through a table. Tests with extreme numbers and damaged files have found no such input.
+### Elevations and banks
+Proved:
+- **No elevation is guessed.** A stake has one wherever the profile covers it, and none beyond the
+  gap tolerance, plus 0.00005, from the profile's ends. With `--crown`, it has both a pavement and a
+  centerline elevation, or neither.
+- **No elevation comes from a profile whose `state` says that it isn't a design,** unless you named
+  it. A table only goes without a profile if the alignment has no design.
+- **No `Superelevation` is skipped.** With `--crown`, each one in an accepted alignment becomes a
+  bank with its own six stations and rate, unless it has none of them. Where banks overlap, the one
+  that began last governs.
+- **A bank's outside is never lower than its inside,** at the same distance from the centerline.
+- **No slope is steeper than the greater of the crown and its bank's rate,** before rounding to
+  print. Where there's no bank, each side falls by the crown.
+
+Only tested:
+- The values of elevations and slopes, and finding which side is a bank's inside. An overlap of
+  banks is only tried on examples.
+
+### Warnings
+It's proved that you're warned, before the table:
+- if the alignment states no length, with the total of its pieces' lengths;
+- if a station on the road has no elevation;
+- if the alignment has a `Superelevation`, `Cant` or `CrossSects` that isn't applied;
+- of each profile that's passed over because it isn't a design, unless you named another;
+- if the profile that you named isn't a design;
+- with `--crown`, if a `Superelevation` has none of its values, or two that differ begin together;
+- wherever a piece's outside has a lower slope than its inside, with the line of the bank that
+  governs there, unless that bank shares no more than the gap tolerance with the piece.
+
+Only tested:
+- For that last warning, reading which way a piece turns, the station that it gives, and that no
+  other bank gets one.
+- The warning for missing units, and that a design gets no warning about its state.
+- The text of the header and of each message, and the order of the messages.
+
+## Working on it
+`stet prove --thorough` proves the claims, and `stet test --thorough --scripts` runs the tests. Each
+module's tests are beside it, and those of the whole command are in src/command/, with a file for
+each subject. They share the roads in src/samples.tests. The scripts in test/ try the built program
+on large roads and against the independent model. NOTES.md has the rules that a change must keep.
