@@ -300,7 +300,7 @@ Proved:
   off the road. The road runs from its first piece's start to its last piece's end, to four places.
 - **A curve is staked at both ends and at every multiple of the curve spacing,** so its stations are
   never further apart than that. The curve spacing adds no other station, so none on a line.
-- **No row depends on the spacing, the curve spacing or your other offsets.**
+- **Nothing in a stake's row depends on the spacing, the curve spacing or your other offsets.**
 - **`--crown` changes no stake's coordinates, azimuth or centerline elevation.**
 
 Only tested:
